@@ -1,0 +1,2 @@
+# applegrade
+Grades apples from their measurements, by the votes of hundreds of small decision trees.

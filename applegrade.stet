@@ -1,0 +1,3 @@
+// Grades apples from their measurements, by the votes of hundreds of small decision trees.
+
+pub module
