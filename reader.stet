@@ -1,0 +1,138 @@
+// Reads and checks a model's text. README.md describes the format.
+import ./trees { Forest, Question, Tree, is_sound }
+
+must only panic explicitly
+
+// Lines are counted from 1. A model that's cut short is reported at its last line.
+pub data ModelError { line: Size, problem: Problem }
+
+pub type Problem =
+  | expected(Text)
+  | cut_short
+  | repeated_name(Text)
+  | unknown_measurement(Text)
+  | unknown_grade(Text)
+  | bad_threshold(Text)
+  | too_deep
+  | text_after_end
+
+pub ModelError is Shown {
+  fn text(self) -> Text {
+    reason = match @problem {
+      :expected(what) => "expected {what}"
+      :cut_short => "the model stops before its `end`"
+      :repeated_name(name) => "`{name}` is listed twice"
+      :unknown_measurement(name) => "`{name}` isn't one of the model's measurements"
+      :unknown_grade(name) => "`{name}` isn't one of the model's grades"
+      :bad_threshold(word) => "`{word}` isn't a number that fits a 32-bit float"
+      :too_deep => "a tree may be at most {trees.max_depth} splits deep"
+      :text_after_end => "there's more text after `end`"
+    }
+
+    "line {@line}: {reason}"
+  }
+}
+
+pub fn read_forest(text: Str) -> Forest fails ModelError {
+  claim if succeeds { result.measurements.size > 0 and result.grades.size > 0 }
+  claim if succeeds { result.trees.size > 0 }
+  claim if succeeds {
+    every tree in result.trees {
+      is_sound(tree, trees.max_depth, result.measurements.size, result.grades.size)
+    }
+  }
+
+  var lines = Lines { all: text.lines(), done: 0 }
+  if lines.next() is not ["apple-model", "1"] { fail lines.error(:expected("`apple-model 1`")) }
+  measurements = read_names(edit lines, "measurements")
+  grades = read_names(edit lines, "grades")
+
+  var forest = List<Tree>()
+  loop {
+    decreases lines.all.size - lines.done
+
+    match lines.next() {
+      ["tree"] => forest.push(read_tree(edit lines, measurements, grades, trees.max_depth))
+      ["end"] if forest.size > 0 => break
+      else =>
+        fail lines.error(:expected(if forest.is_empty() { "`tree`" } else { "`tree` or `end`" }))
+    }
+  }
+
+  if lines.next_if_any() is not none { fail lines.error(:text_after_end) }
+  Forest { measurements: measurements.keys(), grades: grades.keys(), trees: forest }
+}
+
+// Gives each name its place in the line that listed it.
+type Names = Map<Text, Size>
+
+fn read_names(edit lines: Lines, keyword: Str) -> Names fails ModelError {
+  claim if succeeds {
+    result.size > 0 and every _, place in result { place < result.size }
+  }
+
+  words = lines.next()
+  if words.size < 2 or words[0] != keyword {
+    fail lines.error(:expected("`{keyword}` and at least one name"))
+  }
+
+  var names = Map<Text, Size>()
+  for name in words[1..] {
+    if names.has(name) { fail lines.error(:repeated_name(name)) }
+    names[name] = names.size
+  }
+
+  names
+}
+
+// How many more splits a path may have.
+type Levels = Int where 0 <= it <= trees.max_depth
+
+fn read_tree(edit lines: Lines, measurements: Names, grades: Names, levels: Levels) -> Tree
+    fails ModelError {
+  proved require every _, place in measurements { place < measurements.size }
+  proved require every _, place in grades { place < grades.size }
+  claim if succeeds { is_sound(result, levels, measurements.size, grades.size) }
+  claim lines.all.size - lines.done <= old (lines.all.size - lines.done)
+  decreases levels
+
+  (name, number, missing_goes_left) = match lines.next() {
+    ["vote", grade] => return :vote(grades.get(grade) else fail lines.error(:unknown_grade(grade)))
+    ["if", name, "<=", number] => (name, number, false)
+    ["if", name, "<=", number, "or", "missing"] => (name, number, true)
+    else => fail lines.error(:expected("`vote GRADE` or `if MEASUREMENT <= NUMBER [or missing]`"))
+  }
+
+  if levels == 0 { fail lines.error(:too_deep) }
+  measurement = measurements.get(name) else fail lines.error(:unknown_measurement(name))
+  threshold = number.to_f32() else fail lines.error(:bad_threshold(number))
+
+  left = read_tree(edit lines, measurements, grades, levels - 1)
+  if lines.next() is not ["else"] { fail lines.error(:expected("`else`")) }
+  right = read_tree(edit lines, measurements, grades, levels - 1)
+  :split(Question { measurement, threshold, missing_goes_left }, left, right)
+}
+
+type Lines { all: List<Str>, done: Size } where done <= all.size
+
+// Returns the words of the next line that isn't blank or a comment.
+fn Lines.next_if_any(edit self) -> List<Str>? {
+  claim @all.size == old @all.size and @done >= old @done
+  claim if result is not none { @done > old @done }
+
+  while @done < @all.size {
+    words = @all[@done].words().list()
+    @done += 1
+    if words is [first, ..] and not first.starts_with("#") { return words }
+  }
+
+  none
+}
+
+fn Lines.next(edit self) -> List<Str> fails ModelError {
+  @next_if_any() else fail @error(:cut_short)
+}
+
+fn Lines.error(self, take problem: Problem) -> ModelError {
+  ModelError { line: max(@done, 1), problem }
+}

@@ -1,0 +1,97 @@
+const header = "apple-model 1\nmeasurements weight color\ngrades cull fancy\n"
+
+const sample = """
+  # Two trees.
+  apple-model 1
+  measurements weight color
+  grades cull fancy
+
+  tree
+    if weight <= 120.5 or missing
+      vote cull
+    else
+      # Color is the share of the skin that's red.
+      if color <= 4e-1
+        vote cull
+      else
+        vote fancy
+  tree
+    vote fancy
+  end
+  """
+
+// Returns the message for a model that's refused.
+fn refusal(text: Str) -> Text {
+  _ = read_forest(text) catch e { return "{e}" }
+  "accepted"
+}
+
+// The tree starts on line 5.
+fn with_tree(body: Str) -> Text { "{header}tree\n{body}\nend\n" }
+
+test "a model is read as it's written" {
+  weight = Question { measurement: 0, threshold: 120.5, missing_goes_left: true }
+  color = Question { measurement: 1, threshold: 0.4, missing_goes_left: false }
+  expect read_forest(sample) == Forest {
+    measurements: ["weight", "color"],
+    grades: ["cull", "fancy"],
+    trees: [:split(weight, :vote(0), :split(color, :vote(0), :vote(1))), :vote(1)],
+  }
+}
+
+test "line endings, tabs and a byte order mark make no difference" {
+  text = "\u{feff}" + sample.replace("\n", "\r\n").replace(" ", "\t") + "\r\n\r\n# The end."
+  expect read_forest(text) == read_forest(sample)
+}
+
+test "a model that's cut off anywhere is refused" {
+  for size in 0..sample.size { expect read_forest(sample[..size]) fails ModelError { .. } }
+}
+
+test "a model that has lost or repeated a line is refused" {
+  lines = sample.lines().filter(line => not line.is_blank() and not line.contains("#"))
+  for at in 0..lines.size {
+    before = lines[..at].join("\n")
+    after = lines[at + 1..].join("\n")
+    expect read_forest("{before}\n{after}") fails ModelError { .. }
+    expect read_forest("{before}\n{lines[at]}\n{lines[at]}\n{after}") fails ModelError { .. }
+  }
+}
+
+test "a tree may be five splits deep on either side, and no deeper" {
+  left = "if weight <= 1\n"
+  right = "if weight <= 1\nvote cull\nelse\n"
+  expect refusal(with_tree(left.repeat(5) + "vote cull" + "\nelse\nvote cull".repeat(5)))
+    == "accepted"
+  expect refusal(with_tree(right.repeat(5) + "vote cull")) == "accepted"
+  expect refusal(with_tree(left.repeat(10_000))) == "line 10: a tree may be at most 5 splits deep"
+  expect refusal(with_tree(right.repeat(6) + "vote cull"))
+    == "line 20: a tree may be at most 5 splits deep"
+}
+
+test "a threshold has to be a finite number" {
+  number = each("nan", "inf", "-inf", "1e39", "1,5", "heavy")
+  expect refusal(with_tree("if weight <= {number}\nvote cull\nelse\nvote fancy"))
+    == "line 5: `{number}` isn't a number that fits a 32-bit float"
+}
+
+test "a split has only two forms" {
+  line = each("if weight < 1", "if weight <=", "if weight <= 1 or", "if weight <= 1 or absent")
+  expect refusal(with_tree(line))
+    == "line 5: expected `vote GRADE` or `if MEASUREMENT <= NUMBER [or missing]`"
+}
+
+test refusal {
+  ""                                      => "line 1: the model stops before its `end`"
+  "apple-model 2"                         => "line 1: expected `apple-model 1`"
+  "apple-model 1\nmeasurements"           => "line 2: expected `measurements` and at least one name"
+  "apple-model 1\nmeasurements a\ngrades" => "line 3: expected `grades` and at least one name"
+  "apple-model 1\nmeasurements a b a"     => "line 2: `a` is listed twice"
+  "{header}end"                           => "line 4: expected `tree`"
+  "{header}tree\nvote cull\n"             => "line 5: the model stops before its `end`"
+  with_tree("vote juice")                 => "line 5: `juice` isn't one of the model's grades"
+  with_tree("if size <= 1")               => "line 5: `size` isn't one of the model's measurements"
+  with_tree("if color <= 1\nvote cull\nvote fancy") => "line 7: expected `else`"
+  with_tree("vote cull\nvote fancy")      => "line 6: expected `tree` or `end`"
+  with_tree("vote cull") + "\ntree"       => "line 8: there's more text after `end`"
+}

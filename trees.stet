@@ -1,0 +1,27 @@
+// A model's trees as its file gives them, before they're laid out for vector instructions.
+
+// A tree this deep has at most 32 leaves, so its mask of leaves is as wide as an F32 threshold, and
+// the two can share a vector lane.
+pub const max_depth = 5
+
+// Measurements and grades are numbered by their places in these lists. Grades go from worst to
+// best.
+pub data Forest { measurements: List<Text>, grades: List<Text>, trees: List<Tree> }
+
+// A split holds its left branch and then its right one.
+pub type Tree = vote(Size) | split(Question, Tree, Tree)
+
+// An apple goes left if this measurement is at most the threshold, and right if it's above.
+pub data Question { measurement: Size, threshold: F32, missing_goes_left: Bool }
+
+// Says that no path has more than `levels` splits, that every threshold is finite, and that the
+// tree names only measurements and grades that exist.
+pub spec fn is_sound(tree: Tree, levels: Int, measurements: Int, grades: Int) -> Bool {
+  match tree {
+    :vote(grade) => levels >= 0 and grade < grades
+    :split(question, left, right) => question.measurement < measurements
+      and question.threshold.is_finite()
+      and is_sound(left, levels - 1, measurements, grades)
+      and is_sound(right, levels - 1, measurements, grades)
+  }
+}
