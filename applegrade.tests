@@ -1,0 +1,103 @@
+import random
+import ./testing/samples { Shape }
+
+const small = """
+  apple-model 1
+  measurements weight blemish
+  grades cull juice fancy
+  tree
+    if weight <= 120.1 or missing
+      vote juice
+    else
+      vote fancy
+  tree
+    if blemish <= 0
+      vote fancy
+    else
+      if blemish <= 40
+        vote juice
+      else
+        vote cull
+  tree
+    vote juice
+  end
+  """
+
+fn above(value: F32) -> F32 { value.nextafter(F32.infinity()) }
+
+// This has up to four blocks of trees, which range from stubs to full ones.
+fn any_shape(edit rng: random.Rng) -> Shape {
+  Shape {
+    trees: 1 + rng.below(50),
+    measurements: 1 + rng.below(12),
+    grades: 1 + rng.below(6),
+    fork_chance: [0.5, 0.8, 1.0][rng.below(3)],
+  }
+}
+
+test "a model says what it needs and what it gives" {
+  model = Model.load(small)
+  expect model.measurements == ["weight", "blemish"]
+  expect model.grades == ["cull", "juice", "fancy"]
+  expect model.tree_count == 3
+}
+
+test "a bad model is refused with its line" {
+  expect Model.load(small.replace("vote cull", "vote pie")) fails ModelError {
+    line: 16,
+    problem: :unknown_grade("pie"),
+  }
+}
+
+test "a measurement on a threshold goes left, and the next float goes right" {
+  model = Model.load(small)
+  expect model.leaves([120.1, 40.0]) == [0, 1, 0]
+  expect model.leaves([above(120.1), above(40.0)]) == [1, 2, 0]
+  expect model.leaves([120.1, -0.0]) == [0, 0, 0]
+  expect model.leaves([120.1, above(0.0)]) == [0, 1, 0]
+}
+
+test "a missing measurement goes left only where the split says so" {
+  model = Model.load(small)
+  expect model.leaves([missing, 0.0]) == [0, 0, 0]
+  expect model.leaves([200.0, missing]) == [1, 2, 0]
+  expect model.leaves([F32.from_bits(0xffc0_0001), F32.from_bits(0x7f80_0001)]) == [0, 2, 0]
+}
+
+test "an infinity is compared like any other number" {
+  model = Model.load(small)
+  expect model.leaves([F32.infinity(), -F32.infinity()]) == [1, 0, 0]
+}
+
+// Leaf n of this tree is for a weight above n - 1, up to n.
+fn ruler(first: Int, end: Int) -> Text {
+  if end - first == 1 { return "vote any\n" }
+  middle = (first + end) / 2
+  "if weight <= {middle - 1}\n{ruler(first, middle)}else\n{ruler(middle, end)}"
+}
+
+test "each leaf of a full tree is reached, in every lane and on both sides of a block's end" {
+  count = each(1, 15, 16, 17, 32, 33)
+  forest = "tree\n{ruler(0, 32)}".repeat(count)
+  model = Model.load("apple-model 1\nmeasurements weight\ngrades any\n{forest}end")
+  for leaf in 0..32 {
+    expect model.leaves([F32(leaf)]) == List.filled(count, leaf)
+    expect model.leaves([above(F32(leaf - 1))]) == List.filled(count, leaf)
+  }
+}
+
+test "each tree selects the leaf that a plain walk reaches" (seed: u64) {
+  var rng = random.new(seed)
+  shape = any_shape(edit rng)
+  forest = samples.forest(edit rng, shape)
+  model = Model.load(forest.model_text())
+  for apple in samples.apples(edit rng, shape, 20) {
+    expect model.leaves(apple) == forest.leaves(apple)
+  }
+}
+
+test "an apple with the wrong number of measurements is refused" {
+  model = Model.load(small)
+  expect model.leaves([150.0]) fails WrongCount { needed: 2, given: 1 }
+  expect model.leaves([150.0, 0.0, 0.0]) fails WrongCount { needed: 2, given: 3 }
+}

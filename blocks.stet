@@ -1,0 +1,123 @@
+// Evaluates 16 trees at once, one in each vector lane, without walking any of them.
+//
+// Each tree has a mask with a bit for each leaf, and bit 0 is the leftmost. A split that would send
+// the apple right clears the leaves of its left branch, whether or not a walk would come to that
+// split. The leftmost survivor is then the leaf that the walk reaches:
+// - That leaf is never cleared, since the walk went left at each split that has it on the left.
+// - Each leaf to its left is cleared, by the split where their paths part, as the walk went right.
+import ./trees { Question, Tree }
+
+pub const lanes = 16
+
+type Masks = [u32; lanes]
+
+const all_leaves: u32 = 0xffff_ffff
+
+pub type Block { comparisons: List<Comparison>, detours: List<Detour>, tree_count: Size }
+  where tree_count <= lanes
+
+// Up to one split from each tree, all on the same measurement. Where that's above a lane's
+// threshold, the lane keeps only the leaves in `keeps`. A lane with no split keeps them all.
+type Comparison {
+  measurement: Size,
+  thresholds: [F32; lanes] = [0.0; lanes],
+  keeps: Masks = [all_leaves; lanes],
+}
+
+// A missing measurement is a NaN, which is above no threshold, so the comparisons all send it left.
+// This has the leaves that survive the splits that send it right instead.
+type Detour { measurement: Size, keeps: Masks = [all_leaves; lanes] }
+
+pub fn Block.new(forest: [Tree]) -> Block {
+  require forest.size <= lanes
+
+  var comparisons = Map<Size, List<Comparison>>(), detours = Map<Size, Detour>()
+  for lane, tree in forest {
+    var outline = Outline {}
+    outline.add(tree)
+
+    // A tree's first split on a measurement shares a comparison with the other trees' first splits
+    // on it, and so on.
+    var used = Map<Size, Int>()
+    for (question, keeps) in outline.splits {
+      measurement = question.measurement
+      at = used.get(measurement) else 0
+      used.increment(measurement)
+
+      edit shared = comparisons.get_or_insert(measurement, [])
+      if at == shared.size { shared.push(Comparison { measurement }) }
+      shared[at].thresholds[lane] = question.threshold
+      shared[at].keeps[lane] = keeps
+
+      if not question.missing_goes_left {
+        detours.get_or_insert(measurement, Detour { measurement }).keeps[lane] &= keeps
+      }
+    }
+  }
+
+  Block {
+    comparisons: comparisons.values().flat_map(shared => shared),
+    detours: detours.values(),
+    tree_count: forest.size,
+  }
+}
+
+// A tree without its branches: each split, with the leaves that survive if it sends an apple right,
+// and each leaf's grade, from left to right.
+type Outline { splits: List<(Question, u32)> = [], grades: List<Size> = [] }
+
+fn Outline.add(edit self, tree: Tree) {
+  match tree {
+    :vote(grade) => @grades.push(grade)
+    :split(question, left, right) => {
+      first = @grades.size
+      @add(left)
+      @splits.push((question, all_but(first, @grades.size)))
+      @add(right)
+    }
+  }
+}
+
+// Returns the mask of every leaf outside `first..end`. A left branch never has the last leaf.
+fn all_but(first: Size, end: Size) -> u32 {
+  require first <= end < 32
+  claim every leaf in 0..32 { ((result >> leaf) & 1 == 0) == (first <= leaf < end) }
+
+  ~((u32(1) << end) - (u32(1) << first))
+}
+
+inline fn Block.survivors(self, apple: [F32], has_missing: Bool) -> Masks {
+  var masks = [all_leaves; lanes]
+  for comparison in @comparisons {
+    value = apple[comparison.measurement]
+    for k in 0..lanes {
+      masks[k] = if value > comparison.thresholds[k] {
+        masks[k] & comparison.keeps[k]
+      } else {
+        masks[k]
+      }
+    }
+  }
+
+  if has_missing {
+    for detour in @detours {
+      if apple[detour.measurement].is_nan() {
+        for k in 0..lanes { masks[k] &= detour.keeps[k] }
+      }
+    }
+  }
+
+  masks
+}
+
+// Returns the leaf that each tree selects, counted from the left.
+pub simd fn leaves(blocks: [Block], apple: [F32]) -> List<Int> {
+  has_missing = apple.any(value => value.is_nan())
+  var selected = List<Int>()
+  for block in blocks {
+    masks = block.survivors(apple, has_missing)
+    for mask in masks[..block.tree_count] { selected.push(mask.trailing_zeros()) }
+  }
+
+  selected
+}

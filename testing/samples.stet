@@ -1,0 +1,64 @@
+// Makes forests and apples that are hard on the package. Both draw on the same few numbers, so a
+// measurement is often right on a threshold, or one float away from it.
+import random { Rng }
+import ./plain { Forest, Leaf, Rule, Tree }
+
+// `fork_chance` is the chance of a fork wherever there's room for one, so 1 makes full trees.
+pub data Shape { trees: Size, measurements: Size, grades: Size, fork_chance: F64 }
+
+const thresholds: List<F32> = [
+  F32.min_value(),
+  -1.5,
+  -0.0,
+  0.0,
+  1e-45,
+  F32.smallest_normal(),
+  0.1,
+  1.0,
+  120.5,
+  16_777_216.0,
+  F32.max_value(),
+]
+
+pub fn forest(edit rng: Rng, shape: Shape) -> Forest {
+  trees = List.filled_by(shape.trees, _ => {
+    var leaf_count = 0
+    tree(edit rng, shape, 5, edit leaf_count)
+  })
+
+  Forest { measurement_count: shape.measurements, grade_count: shape.grades, trees }
+}
+
+fn tree(edit rng: Rng, shape: Shape, levels: Int, edit leaf_count: Int) -> Tree {
+  if levels == 0 or not rng.chance(shape.fork_chance) {
+    leaf_count += 1
+    return :leaf(Leaf { number: leaf_count - 1, grade: rng.below(shape.grades) })
+  }
+
+  rule = Rule {
+    measurement: rng.below(shape.measurements),
+    threshold: threshold(edit rng),
+    or_missing: rng.chance(0.5),
+  }
+
+  left = tree(edit rng, shape, levels - 1, edit leaf_count)
+  right = tree(edit rng, shape, levels - 1, edit leaf_count)
+  :fork(rule, left, right)
+}
+
+pub fn apples(edit rng: Rng, shape: Shape, count: Size) -> List<List<F32>> {
+  List.filled_by(count, _ => List.filled_by(shape.measurements, _ => measurement(edit rng)))
+}
+
+// The neighbors of the largest thresholds are the infinities.
+fn measurement(edit rng: Rng) -> F32 {
+  if rng.chance(0.05) { return F32.nan() }
+  near = threshold(edit rng)
+  match rng.below(3) {
+    0 => near.nextafter(-F32.infinity())
+    1 => near.nextafter(F32.infinity())
+    else => near
+  }
+}
+
+fn threshold(edit rng: Rng) -> F32 { thresholds[rng.below(thresholds.size)] }
