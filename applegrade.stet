@@ -7,6 +7,7 @@ pub module
 import ./blocks { Block }
 import ./reader
 import ./trees
+import ./votes { winner }
 
 // The most splits that a tree may have on a path from its root to a leaf.
 pub const max_depth = trees.max_depth
@@ -26,12 +27,15 @@ WrongCount is Shown {
   }
 }
 
+// `grade` is a position in `Model.grades`, and `votes` has a count for each of those.
+pub data Verdict { grade: Size, votes: List<Int> }
+
 pub type Model {
   pub readonly measurements: List<Text>,
   pub readonly grades: List<Text>,  // These go from worst to best.
   pub readonly tree_count: Size,
   blocks: List<Block>,
-}
+} where grades.size > 0
 
 // Reads and checks a model's text, whose format is in README.md.
 pub fn Model.load(text: Str) -> Model fails ModelError {
@@ -42,6 +46,17 @@ pub fn Model.load(text: Str) -> Model fails ModelError {
     tree_count: forest.trees.size,
     blocks: forest.trees.chunks(blocks.lanes).map(chunk => Block.new(chunk)),
   }
+}
+
+// Returns the grade that the most trees vote for, or the worst of those that are tied.
+pub fn Model.grade(self, apple: [F32]) -> Verdict fails WrongCount {
+  claim fails == (apple.size != @measurements.size)
+  claim if succeeds {
+    result.votes.size == @grades.size and result.follows_its_votes()
+  }
+
+  @check_count(apple)
+  verdict(blocks.tally(@blocks, @grades.size, apple))
 }
 
 // Returns the leaf that each tree selects. A tree's leaves are counted from 0, in the order of its
@@ -57,4 +72,13 @@ fn Model.check_count(self, apple: [F32]) fails WrongCount {
   if apple.size != @measurements.size {
     fail WrongCount { needed: @measurements.size, given: apple.size }
   }
+}
+
+fn verdict(take votes: List<Int>) -> Verdict { Verdict { grade: winner(votes), votes } }
+
+// No grade has more votes than the one that's given, and every worse grade has fewer.
+pub spec fn Verdict.follows_its_votes(self) -> Bool {
+  @grade < @votes.size
+    and (every count in @votes { count <= @votes[@grade] })
+    and (every worse in 0..@grade { @votes[worse] < @votes[@grade] })
 }

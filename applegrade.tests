@@ -1,4 +1,5 @@
 import random
+import ./testing/plain
 import ./testing/samples { Shape }
 
 const small = """
@@ -96,8 +97,42 @@ test "each tree selects the leaf that a plain walk reaches" (seed: u64) {
   }
 }
 
+test "the grade is the one that most trees vote for" {
+  model = Model.load(small)
+  expect model.grade([180.0, 0.0]) == Verdict { grade: 2, votes: [0, 1, 2] }
+  expect model.grade([100.0, 90.0]) == Verdict { grade: 1, votes: [1, 2, 0] }
+}
+
+test "a tie goes to the worse grade" {
+  expect Model.load(small).grade([180.0, 90.0]) == Verdict { grade: 0, votes: [1, 1, 1] }
+}
+
+test "an apple with no measurements at all follows the branches for missing ones" {
+  expect Model.load(small).grade([missing, missing]) == Verdict { grade: 1, votes: [1, 2, 0] }
+}
+
+test "a tally counts past what a byte holds" {
+  forest = "tree\nvote good\n".repeat(300)
+  model = Model.load("apple-model 1\nmeasurements weight\ngrades bad good\n{forest}end")
+  expect model.grade([1.0]) == Verdict { grade: 1, votes: [0, 300] }
+}
+
+test "each tree votes once, for the grade that a plain walk reaches" (seed: u64) {
+  var rng = random.new(seed)
+  shape = any_shape(edit rng)
+  forest = samples.forest(edit rng, shape)
+  model = Model.load(forest.model_text())
+  for apple in samples.apples(edit rng, shape, 20) {
+    votes = forest.votes(apple)
+    expect model.grade(apple) == Verdict { grade: plain.grade_for(votes), votes }
+    expect model.grade(apple).votes.sum() == shape.trees
+  }
+}
+
 test "an apple with the wrong number of measurements is refused" {
   model = Model.load(small)
+  expect model.grade([]) fails WrongCount { needed: 2, given: 0 }
+  expect model.grade([150.0, 0.0, 0.0]) fails WrongCount { needed: 2, given: 3 }
   expect model.leaves([150.0]) fails WrongCount { needed: 2, given: 1 }
   expect model.leaves([150.0, 0.0, 0.0]) fails WrongCount { needed: 2, given: 3 }
 }

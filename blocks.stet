@@ -13,8 +13,12 @@ type Masks = [u32; lanes]
 
 const all_leaves: u32 = 0xffff_ffff
 
-pub type Block { comparisons: List<Comparison>, detours: List<Detour>, tree_count: Size }
-  where tree_count <= lanes
+pub type Block {
+  comparisons: List<Comparison>,
+  detours: List<Detour>,
+  ballots: List<Ballot>,
+  tree_count: Size,
+} where tree_count <= lanes
 
 // Up to one split from each tree, all on the same measurement. Where that's above a lane's
 // threshold, the lane keeps only the leaves in `keeps`. A lane with no split keeps them all.
@@ -28,13 +32,20 @@ type Comparison {
 // This has the leaves that survive the splits that send it right instead.
 type Detour { measurement: Size, keeps: Masks = [all_leaves; lanes] }
 
+// The leaves of each tree that vote for one grade. A lane with no tree has none.
+type Ballot { grade: Size, leaves: Masks = [0; lanes] }
+
 pub fn Block.new(forest: [Tree]) -> Block {
   require forest.size <= lanes
 
   var comparisons = Map<Size, List<Comparison>>(), detours = Map<Size, Detour>()
+  var ballots = Map<Size, Ballot>()
   for lane, tree in forest {
     var outline = Outline {}
     outline.add(tree)
+    for leaf, grade in outline.grades {
+      ballots.get_or_insert(grade, Ballot { grade }).leaves[lane] |= u32(1) << leaf
+    }
 
     // A tree's first split on a measurement shares a comparison with the other trees' first splits
     // on it, and so on.
@@ -58,6 +69,7 @@ pub fn Block.new(forest: [Tree]) -> Block {
   Block {
     comparisons: comparisons.values().flat_map(shared => shared),
     detours: detours.values(),
+    ballots: ballots.values(),
     tree_count: forest.size,
   }
 }
@@ -120,4 +132,35 @@ pub simd fn leaves(blocks: [Block], apple: [F32]) -> List<Int> {
   }
 
   selected
+}
+
+// Returns how many trees vote for each grade.
+pub simd fn tally(blocks: [Block], grade_count: Size, apple: [F32]) -> List<Int> {
+  claim result.size == grade_count
+
+  has_missing = apple.any(value => value.is_nan())
+  var votes = List.filled(grade_count, 0)
+  for block in blocks {
+    var masks = block.survivors(apple, has_missing)
+    for k in 0..lanes { masks[k] = leftmost(masks[k]) }
+    for ballot in block.ballots { votes[ballot.grade] += ballot.count(masks) }
+  }
+
+  votes
+}
+
+// Clears all but the leftmost of a mask's leaves.
+inline fn leftmost(mask: u32) -> u32 {
+  claim if mask != 0 { result == u32(1) << mask.trailing_zeros() }
+
+  mask & (0 -% mask)
+}
+
+inline fn Ballot.count(self, selected: Masks) -> Int {
+  var voters: u32 = 0
+  for k in 0..lanes {
+    voters |= if selected[k] & @leaves[k] != 0 { u32(1) << k } else { 0 }
+  }
+
+  voters.count_ones()
 }

@@ -23,6 +23,18 @@ pub fn Forest.leaves(self, apple: [F32]) -> List<Int> {
   @trees.map(tree => tree.walk(apple).number)
 }
 
+pub fn Forest.votes(self, apple: [F32]) -> List<Int> {
+  var votes = List.filled(@grade_count, 0)
+  for tree in @trees { votes[tree.walk(apple).grade] += 1 }
+  votes
+}
+
+// The grades go from worst to best, so the first with the most votes is the worst of a tie.
+pub fn grade_for(votes: [Int]) -> Size {
+  most = votes.max() else panic("a model has a grade")
+  votes.find(most) else panic("the largest count is one of the counts")
+}
+
 pub fn Forest.model_text(self) -> Text {
   measurements = List.filled_by(@measurement_count, i => "m{i}").join(" ")
   grades = List.filled_by(@grade_count, i => "g{i}").join(" ")

@@ -29,7 +29,11 @@ pub fn forest(edit rng: Rng, shape: Shape) -> Forest {
   Forest { measurement_count: shape.measurements, grade_count: shape.grades, trees }
 }
 
-fn tree(edit rng: Rng, shape: Shape, levels: Int, edit leaf_count: Int) -> Tree {
+type Levels = Int where 0 <= it <= 5
+
+fn tree(edit rng: Rng, shape: Shape, levels: Levels, edit leaf_count: Int) -> Tree {
+  decreases levels
+
   if levels == 0 or not rng.chance(shape.fork_chance) {
     leaf_count += 1
     return :leaf(Leaf { number: leaf_count - 1, grade: rng.below(shape.grades) })
