@@ -15,6 +15,9 @@ pub const max_depth = trees.max_depth
 // Stands for a measurement that wasn't taken. Any NaN means the same.
 pub const missing: F32 = F32.nan()
 
+// A batch is graded this many apples at a time. Their masks take half of AVX2's registers.
+const group_size = 4
+
 pub type ModelError = reader.ModelError
 pub type Problem = reader.Problem
 
@@ -25,6 +28,13 @@ WrongCount is Shown {
   fn text(self) -> Text {
     "the apple has {@given.with_noun("measurement")}, and the model needs {@needed}"
   }
+}
+
+// `index` is the apple's position in its batch, from 0.
+pub data BadApple { index: Size, count: WrongCount }
+
+BadApple is Shown {
+  fn text(self) -> Text { "at index {@index} of the batch, {@count}" }
 }
 
 // `grade` is a position in `Model.grades`, and `votes` has a count for each of those.
@@ -56,7 +66,37 @@ pub fn Model.grade(self, apple: [F32]) -> Verdict fails WrongCount {
   }
 
   @check_count(apple)
-  verdict(blocks.tally(@blocks, @grades.size, apple))
+  verdict(blocks.tally(@blocks, @grades.size, alone(apple)), 0)
+}
+
+// Returns each apple's verdict, in order. They're the ones that `grade` gives, but come faster. If
+// an apple has the wrong number of measurements, this fails with the first such, and grades none.
+pub fn Model.grade_batch(self, apples: [List<F32>]) -> List<Verdict> fails BadApple {
+  claim fails == apples.any(apple => apple.size != @measurements.size)
+  claim if succeeds { result.size == apples.size }
+  claim if succeeds {
+    every verdict in result {
+      verdict.votes.size == @grades.size and verdict.follows_its_votes()
+    }
+  }
+
+  for index, apple in apples {
+    @check_count(apple) catch count { fail BadApple { index, count } }
+  }
+
+  // The last group may not be full. Its spare places keep what they had, and get no verdicts.
+  var verdicts = List<Verdict>(), values = List.filled(@measurements.size, [F32(0); group_size])
+  for start in 0..apples.size by group_size {
+    group = apples[start..min(start + group_size, apples.size)]
+    for place, apple in group {
+      for measurement, value in apple { values[measurement][place] = value }
+    }
+
+    tallies = blocks.tally(@blocks, @grades.size, values)
+    for place in 0..group.size { verdicts.push(verdict(tallies, place)) }
+  }
+
+  verdicts
 }
 
 // Returns the leaf that each tree selects. A tree's leaves are counted from 0, in the order of its
@@ -65,7 +105,7 @@ pub fn Model.leaves(self, apple: [F32]) -> List<Int> fails WrongCount {
   claim fails == (apple.size != @measurements.size)
 
   @check_count(apple)
-  blocks.leaves(@blocks, apple)
+  blocks.leaves(@blocks, alone(apple))
 }
 
 fn Model.check_count(self, apple: [F32]) fails WrongCount {
@@ -74,7 +114,16 @@ fn Model.check_count(self, apple: [F32]) fails WrongCount {
   }
 }
 
-fn verdict(take votes: List<Int>) -> Verdict { Verdict { grade: winner(votes), votes } }
+// Makes a group of one apple.
+fn alone(apple: [F32]) -> List<[F32; 1]> { apple.map(value => [value]) }
+
+// Picks out the verdict for the apple at one place in a group.
+fn verdict<n>(tallies: [[Int; n]], place: Size) -> Verdict {
+  claim result.votes.size == tallies.size and result.follows_its_votes()
+
+  votes = tallies.map(counts => counts[place])
+  Verdict { grade: winner(votes), votes }
+}
 
 // No grade has more votes than the one that's given, and every worse grade has fewer.
 pub spec fn Verdict.follows_its_votes(self) -> Bool {

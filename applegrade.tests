@@ -136,3 +136,36 @@ test "an apple with the wrong number of measurements is refused" {
   expect model.leaves([150.0]) fails WrongCount { needed: 2, given: 1 }
   expect model.leaves([150.0, 0.0, 0.0]) fails WrongCount { needed: 2, given: 3 }
 }
+
+test "an apple gets the same verdict alone as anywhere in any batch" (seed: u64) {
+  var rng = random.new(seed)
+  shape = any_shape(edit rng)
+  model = Model.load(samples.forest(edit rng, shape).model_text())
+  apples = samples.apples(edit rng, shape, 10)
+  verdicts = apples.map(apple => model.grade(apple))
+  for end in 0..=apples.size {
+    start = rng.below(end + 1)
+    expect model.grade_batch(apples[..end]) == verdicts[..end]
+    expect model.grade_batch(apples[start..end]) == verdicts[start..end]
+  }
+}
+
+test "one apple's missing measurement doesn't touch its neighbors" {
+  at = each(0..9)
+  var apples = List<List<F32>>.filled(9, [180.0, 0.0])
+  apples[at] = [missing, missing]
+  grades = Model.load(small).grade_batch(apples).map(verdict => verdict.grade)
+  expect grades == List.filled_by(9, i => if i == at { 1 } else { 2 })
+}
+
+test "a batch is refused at its first apple with the wrong number of measurements" {
+  apples: List<List<F32>> = [[180.0, 0.0], [180.0], [180.0, 0.0, 0.0]]
+  model = Model.load(small)
+  _ = model.grade_batch(apples) catch e {
+    expect e == BadApple { index: 1, count: WrongCount { needed: 2, given: 1 } }
+    expect "{e}" == "at index 1 of the batch, the apple has 1 measurement, and the model needs 2"
+    return
+  }
+
+  panic("the batch was graded")
+}

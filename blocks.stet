@@ -98,23 +98,27 @@ fn all_but(first: Size, end: Size) -> u32 {
   ~((u32(1) << end) - (u32(1) << first))
 }
 
-inline fn Block.survivors(self, apple: [F32], has_missing: Bool) -> Masks {
-  var masks = [all_leaves; lanes]
+// `values[m][a]` is apple a's measurement m. The n apples share each load of a comparison, which
+// is most of its cost, but each has its own masks.
+inline fn Block.survivors<n>(self, values: [[F32; n]], has_missing: Bool) -> [Masks; n] {
+  var masks = [[all_leaves; lanes]; n]
   for comparison in @comparisons {
-    value = apple[comparison.measurement]
-    for k in 0..lanes {
-      masks[k] = if value > comparison.thresholds[k] {
-        masks[k] & comparison.keeps[k]
-      } else {
-        masks[k]
+    measured = values[comparison.measurement]
+    for a in 0..n {
+      for k in 0..lanes {
+        is_above = measured[a] > comparison.thresholds[k]
+        masks[a][k] = if is_above { masks[a][k] & comparison.keeps[k] } else { masks[a][k] }
       }
     }
   }
 
   if has_missing {
     for detour in @detours {
-      if apple[detour.measurement].is_nan() {
-        for k in 0..lanes { masks[k] &= detour.keeps[k] }
+      measured = values[detour.measurement]
+      for a in 0..n {
+        if measured[a].is_nan() {
+          for k in 0..lanes { masks[a][k] &= detour.keeps[k] }
+        }
       }
     }
   }
@@ -122,28 +126,38 @@ inline fn Block.survivors(self, apple: [F32], has_missing: Bool) -> Masks {
   masks
 }
 
+inline fn any_missing<n>(values: [[F32; n]]) -> Bool {
+  values.any(measured => measured.any(value => value.is_nan()))
+}
+
 // Returns the leaf that each tree selects, counted from the left.
-pub simd fn leaves(blocks: [Block], apple: [F32]) -> List<Int> {
-  has_missing = apple.any(value => value.is_nan())
+pub simd fn leaves(blocks: [Block], apple: [[F32; 1]]) -> List<Int> {
+  has_missing = any_missing(apple)
   var selected = List<Int>()
   for block in blocks {
     masks = block.survivors(apple, has_missing)
-    for mask in masks[..block.tree_count] { selected.push(mask.trailing_zeros()) }
+    for mask in masks[0][..block.tree_count] { selected.push(mask.trailing_zeros()) }
   }
 
   selected
 }
 
-// Returns how many trees vote for each grade.
-pub simd fn tally(blocks: [Block], grade_count: Size, apple: [F32]) -> List<Int> {
+// Counts the votes for n apples at once. `result[g][a]` is how many trees give apple a grade g.
+pub simd fn tally<n>(blocks: [Block], grade_count: Size, values: [[F32; n]]) -> List<[Int; n]> {
   claim result.size == grade_count
 
-  has_missing = apple.any(value => value.is_nan())
-  var votes = List.filled(grade_count, 0)
+  has_missing = any_missing(values)
+  var votes = List.filled(grade_count, [0; n])
   for block in blocks {
-    var masks = block.survivors(apple, has_missing)
-    for k in 0..lanes { masks[k] = leftmost(masks[k]) }
-    for ballot in block.ballots { votes[ballot.grade] += ballot.count(masks) }
+    var masks = block.survivors(values, has_missing)
+    for a in 0..n {
+      for k in 0..lanes { masks[a][k] = leftmost(masks[a][k]) }
+    }
+
+    for ballot in block.ballots {
+      edit counts = votes[ballot.grade]
+      for a in 0..n { counts[a] += ballot.count(masks[a]) }
+    }
   }
 
   votes

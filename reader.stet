@@ -130,6 +130,9 @@ fn Lines.next_if_any(edit self) -> List<Str>? {
 }
 
 fn Lines.next(edit self) -> List<Str> fails ModelError {
+  claim @all.size == old @all.size and @done >= old @done
+  claim if succeeds { @done > old @done }
+
   @next_if_any() else fail @error(:cut_short)
 }
 
