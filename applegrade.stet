@@ -5,6 +5,7 @@
 pub module
 
 import ./blocks { Block }
+import ./groups { Group, alone }
 import ./reader
 import ./trees
 import ./votes { winner }
@@ -85,15 +86,12 @@ pub fn Model.grade_batch(self, apples: [List<F32>]) -> List<Verdict> fails BadAp
   }
 
   // The last group may not be full. Its spare places keep what they had, and get no verdicts.
-  var verdicts = List<Verdict>(), values = List.filled(@measurements.size, [F32(0); group_size])
+  var verdicts = List<Verdict>(), group = Group<group_size>.new(@measurements.size)
   for start in 0..apples.size by group_size {
-    group = apples[start..min(start + group_size, apples.size)]
-    for place, apple in group {
-      for measurement, value in apple { values[measurement][place] = value }
-    }
-
-    tallies = blocks.tally(@blocks, @grades.size, values)
-    for place in 0..group.size { verdicts.push(verdict(tallies, place)) }
+    count = min(group_size, apples.size - start)
+    for place in 0..count { group.put(place, apples[start + place]) }
+    tallies = blocks.tally(@blocks, @grades.size, group)
+    for place in 0..count { verdicts.push(verdict(tallies, place)) }
   }
 
   verdicts
@@ -113,9 +111,6 @@ fn Model.check_count(self, apple: [F32]) fails WrongCount {
     fail WrongCount { needed: @measurements.size, given: apple.size }
   }
 }
-
-// Makes a group of one apple.
-fn alone(apple: [F32]) -> List<[F32; 1]> { apple.map(value => [value]) }
 
 // Picks out the verdict for the apple at one place in a group.
 fn verdict<n>(tallies: [[Int; n]], place: Size) -> Verdict {

@@ -26,11 +26,11 @@ const small = """
 
 fn above(value: F32) -> F32 { value.nextafter(F32.infinity()) }
 
-// This has up to four blocks of trees, which range from stubs to full ones.
+// This has up to four blocks of trees, from stubs to full ones, and four pages of measurements.
 fn any_shape(edit rng: random.Rng) -> Shape {
   Shape {
     trees: 1 + rng.below(50),
-    measurements: 1 + rng.below(12),
+    measurements: 1 + rng.below(26),
     grades: 1 + rng.below(6),
     fork_chance: [0.5, 0.8, 1.0][rng.below(3)],
   }

@@ -5,13 +5,12 @@
 // split. The leftmost survivor is then the leaf that the walk reaches:
 // - That leaf is never cleared, since the walk went left at each split that has it on the left.
 // - Each leaf to its left is cleared, by the split where their paths part, as the walk went right.
+import ./groups { Group, Slot }
 import ./trees { Question, Tree }
 
 pub const lanes = 16
 
 type Masks = [u32; lanes]
-
-const all_leaves: u32 = 0xffff_ffff
 
 pub type Block {
   comparisons: List<Comparison>,
@@ -20,17 +19,19 @@ pub type Block {
   tree_count: Size,
 } where tree_count <= lanes
 
-// Up to one split from each tree, all on the same measurement. Where that's above a lane's
-// threshold, the lane keeps only the leaves in `keeps`. A lane with no split keeps them all.
+// Up to one split from each tree, all on measurements of the same page. Where the measurement in a
+// lane's slot is above its threshold, the lane loses the leaves in `clears`. A lane with no split
+// loses none.
 type Comparison {
-  measurement: Size,
+  page: Size,
+  slots: [Slot; lanes] = [0; lanes],
   thresholds: [F32; lanes] = [0.0; lanes],
-  keeps: Masks = [all_leaves; lanes],
+  clears: Masks = [0; lanes],
 }
 
 // A missing measurement is a NaN, which is above no threshold, so the comparisons all send it left.
-// This has the leaves that survive the splits that send it right instead.
-type Detour { measurement: Size, keeps: Masks = [all_leaves; lanes] }
+// This has the leaves that are cleared by the splits that send it right instead.
+type Detour { page: Size, slot: Slot, clears: Masks = [0; lanes] }
 
 // The leaves of each tree that vote for one grade. A lane with no tree has none.
 type Ballot { grade: Size, leaves: Masks = [0; lanes] }
@@ -47,21 +48,22 @@ pub fn Block.new(forest: [Tree]) -> Block {
       ballots.get_or_insert(grade, Ballot { grade }).leaves[lane] |= u32(1) << leaf
     }
 
-    // A tree's first split on a measurement shares a comparison with the other trees' first splits
-    // on it, and so on.
+    // A tree's first split on a page shares a comparison with the other trees' first splits on it,
+    // and so on.
     var used = Map<Size, Int>()
-    for (question, keeps) in outline.splits {
-      measurement = question.measurement
-      at = used.get(measurement) else 0
-      used.increment(measurement)
+    for (question, clears) in outline.splits {
+      (page, slot) = groups.locate(question.measurement)
+      at = used.get(page) else 0
+      used.increment(page)
 
-      edit shared = comparisons.get_or_insert(measurement, [])
-      if at == shared.size { shared.push(Comparison { measurement }) }
+      edit shared = comparisons.get_or_insert(page, [])
+      if at == shared.size { shared.push(Comparison { page }) }
+      shared[at].slots[lane] = slot
       shared[at].thresholds[lane] = question.threshold
-      shared[at].keeps[lane] = keeps
+      shared[at].clears[lane] = clears
 
       if not question.missing_goes_left {
-        detours.get_or_insert(measurement, Detour { measurement }).keeps[lane] &= keeps
+        detours.get_or_insert(question.measurement, Detour { page, slot }).clears[lane] |= clears
       }
     }
   }
@@ -74,8 +76,8 @@ pub fn Block.new(forest: [Tree]) -> Block {
   }
 }
 
-// A tree without its branches: each split, with the leaves that survive if it sends an apple right,
-// and each leaf's grade, from left to right.
+// A tree without its branches: each split with the leaves of its left branch, and each leaf's
+// grade, from left to right.
 type Outline { splits: List<(Question, u32)> = [], grades: List<Size> = [] }
 
 fn Outline.add(edit self, tree: Tree) {
@@ -84,55 +86,55 @@ fn Outline.add(edit self, tree: Tree) {
     :split(question, left, right) => {
       first = @grades.size
       @add(left)
-      @splits.push((question, all_but(first, @grades.size)))
+      @splits.push((question, leaves_between(first, @grades.size)))
       @add(right)
     }
   }
 }
 
-// Returns the mask of every leaf outside `first..end`. A left branch never has the last leaf.
-fn all_but(first: Size, end: Size) -> u32 {
+// Returns the mask of the leaves in `first..end`. A left branch never has the last leaf.
+fn leaves_between(first: Size, end: Size) -> u32 {
   require first <= end < 32
-  claim every leaf in 0..32 { ((result >> leaf) & 1 == 0) == (first <= leaf < end) }
+  claim every leaf in 0..32 { ((result >> leaf) & 1 == 1) == (first <= leaf < end) }
 
-  ~((u32(1) << end) - (u32(1) << first))
+  (u32(1) << end) - (u32(1) << first)
 }
 
-// `values[m][a]` is apple a's measurement m. The n apples share each load of a comparison, which
-// is most of its cost, but each has its own masks.
-inline fn Block.survivors<n>(self, values: [[F32; n]], has_missing: Bool) -> [Masks; n] {
-  var masks = [[all_leaves; lanes]; n]
+// Returns each apple's masks. The apples share each load of a comparison, and nothing else.
+inline fn Block.survivors<n>(self, group: Group<n>, has_missing: Bool) -> [Masks; n] {
+  // These gather the cleared leaves, and are flipped at the end, which is faster with AVX2.
+  var masks = [[u32(0); lanes]; n]
   for comparison in @comparisons {
-    measured = values[comparison.measurement]
     for a in 0..n {
+      page = group.pages[comparison.page][a]
       for k in 0..lanes {
-        is_above = measured[a] > comparison.thresholds[k]
-        masks[a][k] = if is_above { masks[a][k] & comparison.keeps[k] } else { masks[a][k] }
+        is_above = page[comparison.slots[k]] > comparison.thresholds[k]
+        masks[a][k] |= if is_above { comparison.clears[k] } else { 0 }
       }
     }
   }
 
   if has_missing {
     for detour in @detours {
-      measured = values[detour.measurement]
       for a in 0..n {
-        if measured[a].is_nan() {
-          for k in 0..lanes { masks[a][k] &= detour.keeps[k] }
-        }
+        // An `if` here would be a branch that's hard to predict.
+        is_missing = group.pages[detour.page][a][detour.slot].is_nan()
+        all_or_none = 0 -% u32(Int(is_missing))
+        for k in 0..lanes { masks[a][k] |= detour.clears[k] & all_or_none }
       }
     }
+  }
+
+  for a in 0..n {
+    for k in 0..lanes { masks[a][k] = ~masks[a][k] }
   }
 
   masks
 }
 
-inline fn any_missing<n>(values: [[F32; n]]) -> Bool {
-  values.any(measured => measured.any(value => value.is_nan()))
-}
-
 // Returns the leaf that each tree selects, counted from the left.
-pub simd fn leaves(blocks: [Block], apple: [[F32; 1]]) -> List<Int> {
-  has_missing = any_missing(apple)
+pub simd fn leaves(blocks: [Block], apple: Group<1>) -> List<Int> {
+  has_missing = apple.has_missing()
   var selected = List<Int>()
   for block in blocks {
     masks = block.survivors(apple, has_missing)
@@ -142,14 +144,14 @@ pub simd fn leaves(blocks: [Block], apple: [[F32; 1]]) -> List<Int> {
   selected
 }
 
-// Counts the votes for n apples at once. `result[g][a]` is how many trees give apple a grade g.
-pub simd fn tally<n>(blocks: [Block], grade_count: Size, values: [[F32; n]]) -> List<[Int; n]> {
+// Counts the votes for a group of apples. `result[g][a]` is how many trees give apple a grade g.
+pub simd fn tally<n>(blocks: [Block], grade_count: Size, group: Group<n>) -> List<[Int; n]> {
   claim result.size == grade_count
 
-  has_missing = any_missing(values)
+  has_missing = group.has_missing()
   var votes = List.filled(grade_count, [0; n])
   for block in blocks {
-    var masks = block.survivors(values, has_missing)
+    var masks = block.survivors(group, has_missing)
     for a in 0..n {
       for k in 0..lanes { masks[a][k] = leftmost(masks[a][k]) }
     }
