@@ -1,0 +1,31 @@
+// Compares the package with a plain walk at full size. test/full_size.sh builds and runs it.
+import applegrade { Model, Verdict }
+import random
+import ./plain
+import ./samples { Shape }
+
+fn compare(shape: Shape, apple_count: Size) {
+  var rng = random.new(shape.trees)
+  forest = samples.forest(edit rng, shape)
+  model = Model.load(forest.model_text())
+  apples = samples.apples(edit rng, shape, apple_count)
+  verdicts = model.grade_batch(apples)
+  if verdicts.size != apple_count { panic("{shape}: there are {verdicts.size} verdicts") }
+
+  for at, apple in apples {
+    votes = forest.votes(apple)
+    expected = Verdict { grade: plain.grade_for(votes), votes }
+    if model.leaves(apple) != forest.leaves(apple) { panic("{shape}: wrong leaves for {apple}") }
+    if model.grade(apple) != expected { panic("{shape}: wrong verdict for {apple} alone") }
+    if verdicts[at] != expected { panic("{shape}: wrong verdict for {apple} in a batch") }
+  }
+}
+
+fn main() {
+  compare(Shape { trees: 300, measurements: 8, grades: 4, fork_chance: 1.0 }, 50_000)
+  compare(Shape { trees: 501, measurements: 19, grades: 7, fork_chance: 0.8 }, 10_003)
+
+  // Nothing limits these counts, so try some that are too large for 8 or 16 bits.
+  compare(Shape { trees: 70_000, measurements: 3, grades: 1, fork_chance: 0.3 }, 9)
+  compare(Shape { trees: 200, measurements: 70_000, grades: 70_000, fork_chance: 1.0 }, 9)
+}
