@@ -11,5 +11,12 @@
 2. An apple gets the same grade and tally alone as it does anywhere in any batch.
 3. Every tree votes exactly once, and the tally shows those votes.
 4. The grade is the one with the most votes, and a tie never sells an apple as the better grade.
-5. A model that's damaged, cut short or too deep is refused, and never half loaded.
+5. A model that's malformed, cut short or too deep is refused, and never half loaded.
 6. An apple with too few or too many measurements is refused, and never graded on a guess.
+
+## Other rules
+- An infinite measurement isn't missing. It's compared like any other number, and -0 equals 0.
+- Names are case-sensitive, and a measurement or a grade that no tree uses is allowed.
+- A model's lines may end with LF or CR LF, and it may start with a byte order mark.
+- Loading reports only the first problem. A model that's cut short is reported at its last line.
+- An empty batch gets an empty list of verdicts.
