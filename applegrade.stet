@@ -5,8 +5,8 @@
 pub module
 
 import ./blocks { Block }
-import ./groups { Group, alone }
 import ./reader
+import ./sections { Section }
 import ./trees
 import ./votes { winner }
 
@@ -15,9 +15,6 @@ pub const max_depth = trees.max_depth
 
 // Stands for a measurement that wasn't taken. Any NaN means the same.
 pub const missing: F32 = F32.nan()
-
-// A batch is graded this many apples at a time. Their masks take half of AVX2's registers.
-const group_size = 4
 
 pub type ModelError = reader.ModelError
 pub type Problem = reader.Problem
@@ -45,6 +42,7 @@ pub type Model {
   pub readonly measurements: List<Text>,
   pub readonly grades: List<Text>,  // These go from worst to best.
   pub readonly tree_count: Size,
+  sections: List<Section>,
   blocks: List<Block>,
 } where grades.size > 0
 
@@ -55,27 +53,28 @@ pub fn Model.load(text: Str) -> Model fails ModelError {
     measurements: forest.measurements,
     grades: forest.grades,
     tree_count: forest.trees.size,
+    sections: sections.lay_out(forest.trees, forest.grades.size),
     blocks: forest.trees.chunks(blocks.lanes).map(chunk => Block.new(chunk)),
   }
 }
 
 // Returns the grade that the most trees vote for, or the worst of those that are tied.
 pub fn Model.grade(self, apple: [F32]) -> Verdict fails WrongCount {
-  claim fails == (apple.size != @measurements.size)
-  claim if succeeds {
+  tested claim fails == (apple.size != @measurements.size)
+  tested claim if succeeds {
     result.votes.size == @grades.size and result.follows_its_votes()
   }
 
   @check_count(apple)
-  verdict(blocks.tally(@blocks, @grades.size, alone(apple)), 0)
+  @verdict(apple)
 }
 
 // Returns each apple's verdict, in order. They're the ones that `grade` gives, but come faster. If
 // an apple has the wrong number of measurements, this fails with the first such, and grades none.
 pub fn Model.grade_batch(self, apples: [List<F32>]) -> List<Verdict> fails BadApple {
-  claim fails == apples.any(apple => apple.size != @measurements.size)
-  claim if succeeds { result.size == apples.size }
-  claim if succeeds {
+  tested claim fails == apples.any(apple => apple.size != @measurements.size)
+  tested claim if succeeds { result.size == apples.size }
+  tested claim if succeeds {
     every verdict in result {
       verdict.votes.size == @grades.size and verdict.follows_its_votes()
     }
@@ -85,25 +84,16 @@ pub fn Model.grade_batch(self, apples: [List<F32>]) -> List<Verdict> fails BadAp
     @check_count(apple) catch count { fail BadApple { index, count } }
   }
 
-  // The last group may not be full. Its spare places keep what they had, and get no verdicts.
-  var verdicts = List<Verdict>(), group = Group<group_size>.new(@measurements.size)
-  for start in 0..apples.size by group_size {
-    count = min(group_size, apples.size - start)
-    for place in 0..count { group.put(place, apples[start + place]) }
-    tallies = blocks.tally(@blocks, @grades.size, group)
-    for place in 0..count { verdicts.push(verdict(tallies, place)) }
-  }
-
-  verdicts
+  apples.map(apple => @verdict(apple))
 }
 
 // Returns the leaf that each tree selects. A tree's leaves are counted from 0, in the order of its
 // `vote` lines.
 pub fn Model.leaves(self, apple: [F32]) -> List<Int> fails WrongCount {
-  claim fails == (apple.size != @measurements.size)
+  tested claim fails == (apple.size != @measurements.size)
 
   @check_count(apple)
-  blocks.leaves(@blocks, alone(apple))
+  blocks.leaves(@blocks, apple)
 }
 
 fn Model.check_count(self, apple: [F32]) fails WrongCount {
@@ -112,11 +102,10 @@ fn Model.check_count(self, apple: [F32]) fails WrongCount {
   }
 }
 
-// Picks out the verdict for the apple at one place in a group.
-fn verdict<n>(tallies: [[Int; n]], place: Size) -> Verdict {
-  claim result.votes.size == tallies.size and result.follows_its_votes()
+fn Model.verdict(self, apple: [F32]) -> Verdict {
+  tested claim result.votes.size == @grades.size and result.follows_its_votes()
 
-  votes = tallies.map(counts => counts[place])
+  votes = sections.tally(@sections, @grades.size, apple)
   Verdict { grade: winner(votes), votes }
 }
 

@@ -33,6 +33,7 @@ fn any_shape(edit rng: random.Rng) -> Shape {
     measurements: 1 + rng.below(26),
     grades: 1 + rng.below(6),
     fork_chance: [0.5, 0.8, 1.0][rng.below(3)],
+    tenths: [0, 0, 40, 5000][rng.below(4)],
   }
 }
 
@@ -70,17 +71,22 @@ test "an infinity is compared like any other number" {
   expect model.leaves([F32.infinity(), -F32.infinity()]) == [1, 0, 0]
 }
 
-// Leaf n of this tree is for a weight above n - 1, up to n.
+// Leaf n of this tree is for a weight above n - 1, up to n, and votes for grade n.
 fn ruler(first: Int, end: Int) -> Text {
-  if end - first == 1 { return "vote any\n" }
+  if end - first == 1 { return "vote g{first}\n" }
   middle = (first + end) / 2
   "if weight <= {middle - 1}\n{ruler(first, middle)}else\n{ruler(middle, end)}"
+}
+
+fn load_rulers(forest: Str) -> Model {
+  grades = List.filled_by(32, leaf => "g{leaf}").join(" ")
+  Model.load("apple-model 1\nmeasurements weight\ngrades {grades}\n{forest}end")
 }
 
 test "each leaf of a full tree is reached, in every lane and on both sides of a block's end" {
   count = each(1, 15, 16, 17, 32, 33)
   forest = "tree\n{ruler(0, 32)}".repeat(count)
-  model = Model.load("apple-model 1\nmeasurements weight\ngrades any\n{forest}end")
+  model = load_rulers(forest)
   for leaf in 0..32 {
     expect model.leaves([F32(leaf)]) == List.filled(count, leaf)
     expect model.leaves([above(F32(leaf - 1))]) == List.filled(count, leaf)
@@ -126,6 +132,35 @@ test "each tree votes once, for the grade that a plain walk reaches" (seed: u64)
     votes = forest.votes(apple)
     expect model.grade(apple) == Verdict { grade: plain.grade_for(votes), votes }
     expect model.grade(apple).votes.sum() == shape.trees
+  }
+}
+
+test "a model that needs several sections, ladders or ballots votes as a plain walk does" {
+  shape = each(
+    Shape { trees: 600, measurements: 2, grades: 5, fork_chance: 1.0 },
+    Shape { trees: 100, measurements: 1, grades: 9, fork_chance: 1.0, tenths: 5000 },
+    Shape { trees: 60, measurements: 40, grades: 3000, fork_chance: 0.9, tenths: 40 },
+  )
+
+  var rng = random.new(1)
+  forest = samples.forest(edit rng, shape)
+  model = Model.load(forest.model_text())
+  for apple in samples.apples(edit rng, shape, 20) {
+    expect model.grade(apple).votes == forest.votes(apple)
+  }
+}
+
+test "a vote comes from the very leaf that's reached, wherever the tree's mask lies" {
+  // The eight small trees push the others along their lanes, until they straddle two rows.
+  offset = each(1, 2, 31)
+  forest = "tree\n{ruler(0, offset)}".repeat(8) + "tree\n{ruler(0, 32)}".repeat(24)
+  model = load_rulers(forest)
+  for leaf in 0..32 {
+    var votes = List.filled(32, 0)
+    votes[min(leaf, offset - 1)] += 8
+    votes[leaf] += 24
+    expect model.grade([F32(leaf)]).votes == votes
+    expect model.grade([above(F32(leaf - 1))]).votes == votes
   }
 }
 

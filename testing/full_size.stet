@@ -24,6 +24,8 @@ fn compare(shape: Shape, apple_count: Size) {
 fn main() {
   compare(Shape { trees: 300, measurements: 8, grades: 4, fork_chance: 1.0 }, 50_000)
   compare(Shape { trees: 501, measurements: 19, grades: 7, fork_chance: 0.8 }, 10_003)
+  compare(Shape { trees: 300, measurements: 12, grades: 5, fork_chance: 0.9, tenths: 1000 }, 50_000)
+  compare(Shape { trees: 2000, measurements: 2, grades: 2, fork_chance: 1.0, tenths: 99_999 }, 3000)
 
   // Nothing limits these counts, so try some that are too large for 8 or 16 bits.
   compare(Shape { trees: 70_000, measurements: 3, grades: 1, fork_chance: 0.3 }, 9)

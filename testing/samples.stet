@@ -4,7 +4,8 @@ import random { Rng }
 import ./plain { Forest, Leaf, Rule, Tree }
 
 // `fork_chance` is the chance of a fork wherever there's room for one, so 1 makes full trees.
-pub data Shape { trees: Size, measurements: Size, grades: Size, fork_chance: F64 }
+// `tenths` adds that many thresholds, a tenth apart, to the awkward ones below.
+pub data Shape { trees: Size, measurements: Size, grades: Size, fork_chance: F64, tenths: Size = 0 }
 
 const thresholds: List<F32> = [
   F32.min_value(),
@@ -41,7 +42,7 @@ fn tree(edit rng: Rng, shape: Shape, levels: Levels, edit leaf_count: Int) -> Tr
 
   rule = Rule {
     measurement: rng.below(shape.measurements),
-    threshold: threshold(edit rng),
+    threshold: threshold(edit rng, shape),
     or_missing: rng.chance(0.5),
   }
 
@@ -51,13 +52,13 @@ fn tree(edit rng: Rng, shape: Shape, levels: Levels, edit leaf_count: Int) -> Tr
 }
 
 pub fn apples(edit rng: Rng, shape: Shape, count: Size) -> List<List<F32>> {
-  List.filled_by(count, _ => List.filled_by(shape.measurements, _ => measurement(edit rng)))
+  List.filled_by(count, _ => List.filled_by(shape.measurements, _ => measurement(edit rng, shape)))
 }
 
 // The neighbors of the largest thresholds are the infinities.
-fn measurement(edit rng: Rng) -> F32 {
+fn measurement(edit rng: Rng, shape: Shape) -> F32 {
   if rng.chance(0.05) { return F32.nan() }
-  near = threshold(edit rng)
+  near = threshold(edit rng, shape)
   match rng.below(3) {
     0 => near.nextafter(-F32.infinity())
     1 => near.nextafter(F32.infinity())
@@ -65,4 +66,7 @@ fn measurement(edit rng: Rng) -> F32 {
   }
 }
 
-fn threshold(edit rng: Rng) -> F32 { thresholds[rng.below(thresholds.size)] }
+fn threshold(edit rng: Rng, shape: Shape) -> F32 {
+  choice = rng.below(thresholds.size + shape.tenths)
+  if choice < thresholds.size { thresholds[choice] } else { F32(choice) / 10.0 }
+}

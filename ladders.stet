@@ -1,0 +1,86 @@
+// Compares a measurement with the thresholds of hundreds of trees, in two vector steps.
+//
+// A ladder lists infinity and then its thresholds, from the top down, in rungs of sixteen. A
+// value's rank is how many of those it's at or below, so it settles every split on the ladder. Only
+// a missing measurement has rank 0, since a NaN isn't at or below anything.
+
+const rung_size = 16
+const pivot_count = 32
+
+// There's a rung for each count of pivots, even 0, and the last rung can't be full.
+pub const max_thresholds = (pivot_count + 1) * rung_size - 2
+
+// Spare lanes are NaNs, which add nothing to a rank.
+type Rung = [F32; rung_size]
+
+// A pivot is the lowest number on a rung, so one comparison with it stands for the whole rung.
+type Ladder { pivots: [F32; pivot_count], measurement: Size, first_rung: u32 }
+
+// The ladders keep their rungs in one list. A step is a rank that's counted from the top of that.
+pub type Ladders { ladders: List<Ladder> = [], rungs: List<Rung> = [] }
+
+pub fn Ladders.new() -> Ladders { Ladders {} }
+
+pub fn Ladders.count(self) -> Size { @ladders.size }
+
+// The step of the next ladder's rank 0.
+pub fn Ladders.step_count(self) -> Int { @rungs.size * rung_size }
+
+// The thresholds go from the highest to the lowest.
+pub fn Ladders.add(edit self, measurement: Size, thresholds: [F32]) {
+  require thresholds.size <= max_thresholds
+
+  var ladder = Ladder {
+    pivots: [F32.nan(); pivot_count],
+    measurement,
+    first_rung: u32(@rungs.size),
+  }
+
+  var rung = [F32.nan(); rung_size]
+  rung[0] = F32.infinity()
+  for index, threshold in thresholds {
+    at = index + 1
+    rung[at % rung_size] = threshold
+    if at % rung_size == rung_size - 1 {
+      ladder.pivots[at / rung_size] = threshold
+      @rungs.push(rung)
+      rung = [F32.nan(); rung_size]
+    }
+  }
+
+  @rungs.push(rung)
+  @ladders.push(ladder)
+}
+
+// Returns the step that an apple reaches on one of the ladders.
+pub inline fn Ladders.climb(self, which: Size, apple: [F32]) -> Int {
+  ladder = @ladders[which]
+  value = apple[ladder.measurement]
+  rung = Int(ladder.first_rung) + count_at_or_above(ladder.pivots, value)
+  rung * rung_size + count_at_or_above(@rungs[rung], value)
+}
+
+inline fn count_at_or_above<n>(thresholds: [F32; n], value: F32) -> Int {
+  var found: u32 = 0
+  for k in 0..n {
+    found |= if value <= thresholds[k] { u32(1) << k } else { 0 }
+  }
+
+  found.count_ones()
+}
+
+test "a value's step counts the thresholds that it's at or below, and a missing one's is the first" {
+  size = each(0, 1, 14, 15, 16, 31, 510, 511, 512, max_thresholds)
+  var ladders = Ladders.new()
+  ladders.add(0, [7.0])
+  first = ladders.step_count()
+  ladders.add(1, List.filled_by(size, at => F32(-at)))
+
+  expect ladders.climb(1, [0.0, F32.nan()]) == first
+  expect ladders.climb(1, [0.0, F32.infinity()]) == first + 1
+  expect ladders.climb(1, [0.0, -F32.infinity()]) == first + 1 + size < ladders.step_count()
+  for at in 0..size {
+    expect ladders.climb(1, [0.0, F32(-at) + 0.5]) == first + 1 + at
+    expect ladders.climb(1, [0.0, F32(-at)]) == first + 2 + at
+  }
+}

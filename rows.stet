@@ -1,0 +1,45 @@
+// Holds the masks of hundreds of trees in a few vectors, which are called rows.
+//
+// Lane k of each row carries on from lane k of the row before, so there are eight long strings of
+// bits. Masks lie end to end in those, with no gaps, and one may straddle two rows.
+
+pub const lanes = 8
+pub const word_bits = 64
+
+// This many rows take half of AVX-512's registers.
+pub const max_rows = 16
+
+pub type Row = [u64; lanes]
+pub type Rows = [Row; max_rows]
+
+pub const blank_row: Row = [0; lanes]
+pub const blank_rows: Rows = [blank_row; max_rows]
+
+// Where a tree's mask has its bit 0.
+pub data Place { lane: Size, start: Size }
+
+// Sets these bits of the mask that's at a place.
+pub fn mark(edit rows: Rows, place: Place, bits: u32) {
+  (row, shift) = (place.start / word_bits, place.start % word_bits)
+  rows[row][place.lane] |= u64(bits) <<% shift
+  if shift > 0 {
+    overhang = u64(bits) >> (word_bits - shift)
+    if overhang != 0 { rows[row + 1][place.lane] |= overhang }
+  }
+}
+
+// Turns each mask's cleared bits into its leftmost survivor. `starts` has each mask's bit 0, and
+// adding that carries through the cleared bits to the first one that isn't. Every mask has a
+// survivor, so no carry reaches the next mask.
+pub inline fn keep_leftmost(edit masks: Rows, starts: Rows, row_count: Size) {
+  var carries = blank_row
+  for r in 0..max_rows {
+    if r >= row_count { break }
+    for k in 0..lanes {
+      cleared = masks[r][k]
+      sum = cleared +% starts[r][k]
+      masks[r][k] = (sum +% carries[k]) & ~cleared
+      carries[k] = (cleared & ~sum) >> (word_bits - 1)
+    }
+  }
+}

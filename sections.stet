@@ -1,0 +1,231 @@
+// Counts the votes of hundreds of trees at once, without walking any of them.
+//
+// Each tree has a mask with a bit for each leaf. A comparison rules out the branch that the apple
+// wouldn't take, whether or not a walk would come to that split, and the leftmost survivor is the
+// tree's answer. The leaf that a walk reaches is never cleared, and every other one is, by the
+// split where their paths part.
+//
+// A measurement's step on a ladder settles all of the ladder's comparisons. So the leaves that they
+// clear together are worked out for every step as the model is loaded.
+import ./ladders { Ladders }
+import ./outlines { Outline, Split }
+import ./rows { Place, Row, Rows, blank_row, blank_rows, lanes, mark, max_rows, word_bits }
+import ./trees { Tree }
+
+// A split adds at most three entries to `clears` for each of the two rows that its tree may be in,
+// so a u16 can number the entries for this many.
+const max_splits = 10_000
+
+// Votes are counted for four grades at a time, each in a quarter of a word.
+const ballot_size = 4
+const count_bits = word_bits / ballot_size
+
+// An apple climbs this many ladders before it clears any leaves, so that their waits overlap.
+const ladders_at_once = 16
+
+// As many trees as are evaluated together.
+pub type Section {
+  starts: Rows,
+  row_count: Size,
+  tree_count: Size,
+  ladders: Ladders = Ladders.new(),
+  routes: List<Route> = [],
+  clears: List<Row> = [blank_row],
+  ballots: List<Ballot>,
+  last_grade: Size,  // It needs no ballot, since it gets the votes that are left.
+}
+
+// There's a route for each step, which says what it clears from each row, by an index in `clears`.
+// Neighboring steps differ in only a row or two, and share the rest.
+type Route = [u16; max_rows]
+
+// `leaves[r][g]` has the bits in row r that vote for `grades[g]`. A spare place has none.
+type Ballot { grades: [Size; ballot_size], leaves: List<[Row; ballot_size]> }
+
+data PlacedTree { place: Place, outline: Outline }
+data PlacedSplit { place: Place, split: Split }
+
+// Fills one section after another, by putting each tree in the lane that has the most room.
+pub fn lay_out(forest: [Tree], grade_count: Size) -> List<Section> {
+  // Each ballot is checked against every row, so many grades are quicker in smaller sections.
+  lane_size = (4096 / max(grade_count, 1)).clamp(1, max_rows) * word_bits
+
+  var sections = List<Section>(), placed = List<PlacedTree>(), ends = [Size(0); lanes], splits = 0
+  for tree in forest {
+    outline = Outline.new(tree)
+    var lane = ends.find_min_by(end => end) else panic("there are lanes")
+    if ends[lane] + outline.grades.size > lane_size or splits + outline.splits.size > max_splits {
+      sections.push(Section.new(placed.take()))
+      (lane, ends, splits) = (0, [0; lanes], 0)
+    }
+
+    place = Place { lane, start: ends[lane] }
+    ends[lane] += outline.grades.size
+    splits += outline.splits.size
+    placed.push(PlacedTree { place, outline })
+  }
+
+  sections.push(Section.new(placed))
+  sections
+}
+
+fn Section.new(placed: [PlacedTree]) -> Section {
+  var starts = blank_rows, row_count: Size = 0
+  var voters = Map<Size, Rows>(), asking = Map<Size, List<PlacedSplit>>()
+  for PlacedTree { place, outline } in placed {
+    mark(edit starts, place, 1)
+    row_count = max(row_count, (place.start + outline.grades.size).ceil_div(word_bits))
+    for bit, grade in outline.grades {
+      mark(edit voters.get_or_insert_by(grade, () => blank_rows), place, u32(1) << bit)
+    }
+
+    for split in outline.splits {
+      asking.get_or_insert(split.question.measurement, []).push(PlacedSplit { place, split })
+    }
+  }
+
+  var grades = voters.keys()
+  last_grade = grades.pop() else panic("a section has a tree")
+  ballots = grades.chunks(ballot_size).map(few => Ballot.new(few, voters, row_count))
+  var section = Section { starts, row_count, tree_count: placed.size, ballots, last_grade }
+
+  for measurement, edit splits in asking {
+    splits.sort_by(placed_split => -placed_split.split.question.threshold)
+    levels = splits.chunks_by(placed_split => placed_split.split.question.threshold)
+    for ladder in levels.chunks(ladders.max_thresholds) { section.add_ladder(measurement, ladder) }
+  }
+
+  section.routes.shrink_to_fit()
+  section.clears.shrink_to_fit()
+  section
+}
+
+fn Ballot.new(grades: [Size], voters: Map<Size, Rows>, row_count: Size) -> Ballot {
+  var ballot = Ballot {
+    grades: [0; ballot_size],
+    leaves: List.filled(row_count, [blank_row; ballot_size]),
+  }
+
+  for g, grade in grades {
+    ballot.grades[g] = grade
+    for r in 0..row_count { ballot.leaves[r][g] = voters[grade][r] }
+  }
+
+  ballot
+}
+
+// Each level has the splits that share a threshold, and the highest comes first.
+fn Section.add_ladder(edit self, measurement: Size, levels: [[PlacedSplit]]) {
+  // An apple goes left at the levels that it's at or below, and right at the rest.
+  // `ruled_out[n]` is for one that goes left at the first n.
+  var ruled_out: List<Rows> = [blank_rows], rights = blank_rows, if_missing = blank_rows
+  for level in levels {
+    for PlacedSplit { place, split } in level {
+      mark(edit rights, place, split.right)
+      mark(
+        edit if_missing,
+        place,
+        if split.question.missing_goes_left { split.right } else { split.left },
+      )
+    }
+
+    ruled_out.push(rights)
+  }
+
+  var lefts = blank_rows
+  for n, level in reverse levels {
+    for PlacedSplit { place, split } in level { mark(edit lefts, place, split.left) }
+    for r in 0..@row_count {
+      for k in 0..lanes { ruled_out[n][r][k] |= lefts[r][k] }
+    }
+  }
+
+  @routes.grow_to(@ladders.step_count(), [0; max_rows])
+  @ladders.add(measurement, levels.map(level => level[0].split.question.threshold))
+  @add_route(if_missing)
+  for cleared in ruled_out { @add_route(cleared) }
+}
+
+fn Section.add_route(edit self, cleared: Rows) {
+  var route = @routes.last() else [0; max_rows]
+  for r in 0..@row_count {
+    if cleared[r] == blank_row {
+      route[r] = 0
+    } else if cleared[r] != @clears[route[r]] {
+      route[r] = u16(@clears.size)
+      @clears.push(cleared[r])
+    }
+  }
+
+  @routes.push(route)
+}
+
+// Returns how many trees vote for each grade.
+pub simd fn tally(sections: [Section], grade_count: Size, apple: [F32]) -> List<Int> {
+  tested claim result.size == grade_count
+
+  var votes = List.filled(grade_count, 0)
+  for section in sections {
+    var masks = section.ruled_out(apple)
+    rows.keep_leftmost(edit masks, section.starts, section.row_count)
+
+    var left: Int = section.tree_count
+    for ballot in section.ballots {
+      counts = ballot.count(masks)
+      for g in 0..ballot_size {
+        count = Int(u16.wrap(counts >> (g * count_bits)))
+        votes[ballot.grades[g]] += count
+        left -= count
+      }
+    }
+
+    votes[section.last_grade] += left
+  }
+
+  votes
+}
+
+// The loops over rows have a fixed count and stop early, which keeps the masks in registers.
+inline fn Section.ruled_out(self, apple: [F32]) -> Rows {
+  var masks = blank_rows
+  for first in 0..@ladders.count() by ladders_at_once {
+    count = min(ladders_at_once, @ladders.count() - first)
+    var steps = [0; ladders_at_once]
+    for i in 0..count {
+      steps[i] = @ladders.climb(first + i, apple)
+      @routes.prefetch(steps[i])
+    }
+
+    for i in 0..count {
+      route = @routes[steps[i]]
+      for r in 0..max_rows {
+        if r >= @row_count { break }
+        cleared = @clears[route[r]]
+        for k in 0..lanes { masks[r][k] |= cleared[k] }
+      }
+    }
+  }
+
+  masks
+}
+
+// Returns the four counts in one word. A section has too few bits for any to outgrow its quarter.
+inline fn Ballot.count(self, selected: Rows) -> u64 {
+  var counts = [blank_row; ballot_size]
+  for r in 0..max_rows {
+    if r >= @leaves.size { break }
+    for g in 0..ballot_size {
+      for k in 0..lanes {
+        counts[g][k] += u64((selected[r][k] & @leaves[r][g][k]).count_ones())
+      }
+    }
+  }
+
+  var packed = blank_row, sum: u64 = 0
+  for g in 0..ballot_size {
+    for k in 0..lanes { packed[k] |= counts[g][k] << (g * count_bits) }
+  }
+
+  for k in 0..lanes { sum += packed[k] }
+  sum
+}
