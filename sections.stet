@@ -1,9 +1,8 @@
 // Counts the votes of hundreds of trees at once, without walking any of them.
 //
-// Each tree has a mask with a bit for each leaf. A comparison rules out the branch that the apple
-// wouldn't take, whether or not a walk would come to that split, and the leftmost survivor is the
-// tree's answer. The leaf that a walk reaches is never cleared, and every other one is, by the
-// split where their paths part.
+// Each tree has a mask of its possible leaves, which outlines.stet lays out. A comparison rules out
+// the branch that the apple wouldn't take, whether or not a walk would come to that split. So only
+// the bits that belong on the walk's path survive, and the leftmost of them is the tree's answer.
 //
 // A measurement's step on a ladder settles all of the ladder's comparisons. So the leaves that they
 // clear together are worked out for every step as the model is loaded.
