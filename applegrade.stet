@@ -4,6 +4,7 @@
 
 pub module
 
+import parallel
 import ./blocks { Block }
 import ./reader
 import ./sections { Section }
@@ -69,8 +70,9 @@ pub fn Model.grade(self, apple: [F32]) -> Verdict fails WrongCount {
   @verdict(apple)
 }
 
-// Returns each apple's verdict, in order. They're the ones that `grade` gives, but come faster. If
-// an apple has the wrong number of measurements, this fails with the first such, and grades none.
+// Returns each apple's verdict, in order. They're the ones that `grade` gives, but come faster,
+// since idle cores share the work. If an apple has the wrong number of measurements, this fails
+// with the first such, and grades none.
 pub fn Model.grade_batch(self, apples: [List<F32>]) -> List<Verdict> fails BadApple {
   tested claim fails == apples.any(apple => apple.size != @measurements.size)
   tested claim if succeeds { result.size == apples.size }
@@ -84,7 +86,7 @@ pub fn Model.grade_batch(self, apples: [List<F32>]) -> List<Verdict> fails BadAp
     @check_count(apple) catch count { fail BadApple { index, count } }
   }
 
-  apples.map(apple => @verdict(apple))
+  parallel.map(apples, apple => @verdict(apple))
 }
 
 // Returns the leaf that each tree selects. A tree's leaves are counted from 0, in the order of its
