@@ -32,7 +32,7 @@ pub fn mark(edit rows: Rows, place: Place, bits: u32) {
 // adding that carries through the cleared bits to the first one that isn't. Every mask has a
 // survivor, so no carry reaches the next mask.
 pub inline fn keep_leftmost(edit masks: Rows, starts: Rows, row_count: Size) {
-  var carries = blank_row
+  var carries = [u64(0); lanes]
   for r in 0..max_rows {
     if r >= row_count { break }
     for k in 0..lanes {

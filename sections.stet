@@ -11,7 +11,7 @@ import ./outlines { Outline, Split }
 import ./rows { Place, Row, Rows, blank_row, blank_rows, lanes, mark, max_rows, word_bits }
 import ./trees { Tree }
 
-// A split adds at most three entries to `clears` for each of the two rows that its tree may be in,
+// A split adds at most three entries to `clears` for each of the two pairs that its tree may be in,
 // so a u16 can number the entries for this many.
 const max_splits = 10_000
 
@@ -29,14 +29,19 @@ pub type Section {
   tree_count: Size,
   ladders: Ladders = Ladders.new(),
   routes: List<Route> = [],
-  clears: List<Row> = [blank_row],
+  clears: List<Pair> = [blank_pair],
   ballots: List<Ballot>,
   last_grade: Size,  // It needs no ballot, since it gets the votes that are left.
 }
 
-// There's a route for each step, which says what it clears from each row, by an index in `clears`.
-// Neighboring steps differ in only a row or two, and share the rest.
-type Route = [u16; max_rows]
+// There's a route for each step, which says what it clears from each pair of rows, by an index in
+// `clears`. Neighboring steps differ in only a pair or two, and share the rest. Single rows would
+// take less memory but more lookups, and longer runs of rows no longer fit the cache.
+type Route = [u16; max_pairs]
+type Pair = [Row; 2]
+
+const max_pairs = max_rows / 2
+const blank_pair: Pair = [blank_row; 2]
 
 // `leaves[r][g]` has the bits in row r that vote for `grades[g]`. A spare place has none.
 type Ballot { grades: [Size; ballot_size], leaves: List<[Row; ballot_size]> }
@@ -139,20 +144,21 @@ fn Section.add_ladder(edit self, measurement: Size, levels: [[PlacedSplit]]) {
     }
   }
 
-  @routes.grow_to(@ladders.step_count(), [0; max_rows])
+  @routes.grow_to(@ladders.step_count(), [0; max_pairs])
   @ladders.add(measurement, levels.map(level => level[0].split.question.threshold))
   @add_route(if_missing)
   for cleared in ruled_out { @add_route(cleared) }
 }
 
 fn Section.add_route(edit self, cleared: Rows) {
-  var route = @routes.last() else [0; max_rows]
-  for r in 0..@row_count {
-    if cleared[r] == blank_row {
-      route[r] = 0
-    } else if cleared[r] != @clears[route[r]] {
-      route[r] = u16(@clears.size)
-      @clears.push(cleared[r])
+  var route = @routes.last() else [0; max_pairs]
+  for p in 0..@row_count.ceil_div(2) {
+    pair = [cleared[2 * p], cleared[2 * p + 1]]
+    if pair == blank_pair {
+      route[p] = 0
+    } else if pair != @clears[route[p]] {
+      route[p] = u16(@clears.size)
+      @clears.push(pair)
     }
   }
 
@@ -184,25 +190,29 @@ pub simd fn tally(sections: [Section], grade_count: Size, apple: [F32]) -> List<
   votes
 }
 
-// The loops over rows have a fixed count and stop early, which keeps the masks in registers.
+// The loops over rows have a fixed count and stop early, which keeps the masks in registers. Their
+// zeros are written out, since a named constant is loaded from memory.
 inline fn Section.ruled_out(self, apple: [F32]) -> Rows {
-  var masks = blank_rows
-  for first in 0..@ladders.count() by ladders_at_once {
-    count = min(ladders_at_once, @ladders.count() - first)
-    var steps = [0; ladders_at_once]
-    for i in 0..count {
-      steps[i] = @ladders.climb(first + i, apple)
-      @routes.prefetch(steps[i])
+  var masks = [[u64(0); lanes]; max_rows], steps = [0; ladders_at_once], first: Size = 0
+  while first < @ladders.count() {
+    end = min(first + ladders_at_once, @ladders.count())
+    for i in first..end {
+      step = @ladders.climb(i, apple)
+      @routes.prefetch(step)
+      steps[i % ladders_at_once] = step
     }
 
-    for i in 0..count {
-      route = @routes[steps[i]]
-      for r in 0..max_rows {
-        if r >= @row_count { break }
-        cleared = @clears[route[r]]
-        for k in 0..lanes { masks[r][k] |= cleared[k] }
+    for i in first..end {
+      route = @routes[steps[i % ladders_at_once]]
+      for p in 0..max_pairs {
+        if 2 * p >= @row_count { break }
+        pair = @clears[route[p]]
+        for k in 0..lanes { masks[2 * p][k] |= pair[0][k] }
+        for k in 0..lanes { masks[2 * p + 1][k] |= pair[1][k] }
       }
     }
+
+    first = end
   }
 
   masks
@@ -210,7 +220,7 @@ inline fn Section.ruled_out(self, apple: [F32]) -> Rows {
 
 // Returns the four counts in one word. A section has too few bits for any to outgrow its quarter.
 inline fn Ballot.count(self, selected: Rows) -> u64 {
-  var counts = [blank_row; ballot_size]
+  var counts = [[u64(0); lanes]; ballot_size]
   for r in 0..max_rows {
     if r >= @leaves.size { break }
     for g in 0..ballot_size {
@@ -220,11 +230,11 @@ inline fn Ballot.count(self, selected: Rows) -> u64 {
     }
   }
 
-  var packed = blank_row, sum: u64 = 0
+  var packed = [u64(0); lanes], sum: u64 = 0
   for g in 0..ballot_size {
-    for k in 0..lanes { packed[k] |= counts[g][k] << (g * count_bits) }
+    for k in 0..lanes { packed[k] |= counts[g][k] <<% (g * count_bits) }
   }
 
-  for k in 0..lanes { sum += packed[k] }
+  for k in 0..lanes { sum = sum +% packed[k] }
   sum
 }

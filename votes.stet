@@ -10,9 +10,11 @@ pub fn winner(votes: [Int]) -> Size {
   // No apple is sold as a better grade unless more trees chose that than any worse one.
   claim every worse in 0..result { votes[worse] < votes[result] }
 
-  var best: Size = 0
+  // A branch here would be hard to predict, and would keep the next apple from starting early.
+  var best: Size = 0, most = votes[0]
   for grade in 1..votes.size {
-    if votes[grade] > votes[best] { best = grade }
+    best = max(best, grade * Int(votes[grade] > most))
+    most = max(most, votes[grade])
   }
 
   best
