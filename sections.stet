@@ -93,14 +93,13 @@ fn Section.new(placed: [PlacedTree]) -> Section {
   ballots = grades.chunks(ballot_size).map(few => Ballot.new(few, voters, row_count))
   var section = Section { starts, row_count, tree_count: placed.size, ballots, last_grade }
 
+  // The lists keep their spare room, which is never touched. Trimming them raises the peak.
   for measurement, edit splits in asking {
     splits.sort_by(placed_split => -placed_split.split.question.threshold)
     levels = splits.chunks_by(placed_split => placed_split.split.question.threshold)
     for ladder in levels.chunks(ladders.max_thresholds) { section.add_ladder(measurement, ladder) }
   }
 
-  section.routes.shrink_to_fit()
-  section.clears.shrink_to_fit()
   section
 }
 
@@ -118,47 +117,58 @@ fn Ballot.new(grades: [Size], voters: Map<Size, Rows>, row_count: Size) -> Ballo
   ballot
 }
 
-// Each level has the splits that share a threshold, and the highest comes first.
+// Each level has the splits that share a threshold, and the highest comes first. An apple goes left
+// at the levels that it's at or below, and right at the rest.
 fn Section.add_ladder(edit self, measurement: Size, levels: [[PlacedSplit]]) {
-  // An apple goes left at the levels that it's at or below, and right at the rest.
-  // `ruled_out[n]` is for one that goes left at the first n.
-  var ruled_out: List<Rows> = [blank_rows], rights = blank_rows, if_missing = blank_rows
+  var if_missing = blank_rows, asked = blank_rows
   for level in levels {
     for PlacedSplit { place, split } in level {
-      mark(edit rights, place, split.right)
+      mark(edit asked, place, split.left | split.right)
       mark(
         edit if_missing,
         place,
         if split.question.missing_goes_left { split.right } else { split.left },
       )
     }
-
-    ruled_out.push(rights)
-  }
-
-  var lefts = blank_rows
-  for n, level in reverse levels {
-    for PlacedSplit { place, split } in level { mark(edit lefts, place, split.left) }
-    for r in 0..@row_count {
-      for k in 0..lanes { ruled_out[n][r][k] |= lefts[r][k] }
-    }
   }
 
   @routes.grow_to(@ladders.step_count(), [0; max_pairs])
   @ladders.add(measurement, levels.map(level => level[0].split.question.threshold))
-  @add_route(if_missing)
-  for cleared in ruled_out { @add_route(cleared) }
+  @add_route([0; max_pairs], asked, if_missing)
+
+  // On the way down, each step gets the right branches of the levels above it.
+  top = @routes.size
+  @add_route([0; max_pairs], asked, blank_rows)
+  var rights = blank_rows
+  for n, level in levels {
+    var changed = blank_rows
+    for PlacedSplit { place, split } in level {
+      mark(edit changed, place, split.left | split.right)
+      mark(edit rights, place, split.right)
+    }
+
+    @add_route(@routes[top + n], changed, rights)
+  }
+
+  // On the way back up, it gets the left branches of the levels below it. Steps that share an entry
+  // have no split of that pair between them, so they agree on what's added to it.
+  var lefts = blank_rows
+  for n, level in reverse levels {
+    for PlacedSplit { place, split } in level { mark(edit lefts, place, split.left) }
+    for r in 0..@row_count {
+      edit row = @clears[@routes[top + n][r / 2]][r % 2]
+      for k in 0..lanes { row[k] |= lefts[r][k] }
+    }
+  }
 }
 
-fn Section.add_route(edit self, cleared: Rows) {
-  var route = @routes.last() else [0; max_pairs]
+// Adds a route that's like another, but has new entries for the pairs with a bit in `changed`.
+fn Section.add_route(edit self, take like: Route, changed: Rows, cleared: Rows) {
+  var route = like
   for p in 0..@row_count.ceil_div(2) {
-    pair = [cleared[2 * p], cleared[2 * p + 1]]
-    if pair == blank_pair {
-      route[p] = 0
-    } else if pair != @clears[route[p]] {
+    if changed[2 * p] != blank_row or changed[2 * p + 1] != blank_row {
       route[p] = u16(@clears.size)
-      @clears.push(pair)
+      @clears.push([cleared[2 * p], cleared[2 * p + 1]])
     }
   }
 
