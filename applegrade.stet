@@ -17,6 +17,9 @@ pub const max_depth = trees.max_depth
 // Stands for a measurement that wasn't taken. Any NaN means the same.
 pub const missing: F32 = F32.nan()
 
+// A batch with fewer votes than this to count is done before other cores could help.
+const votes_worth_sharing = 30_000
+
 pub type ModelError = reader.ModelError
 pub type Problem = reader.Problem
 
@@ -45,7 +48,7 @@ pub type Model {
   pub readonly tree_count: Size,
   sections: List<Section>,
   blocks: List<Block>,
-} where grades.size > 0
+} where grades.size > 0 and tree_count > 0
 
 // Reads and checks a model's text, whose format is in README.md.
 pub fn Model.load(text: Str) -> Model fails ModelError {
@@ -86,6 +89,7 @@ pub fn Model.grade_batch(self, apples: [List<F32>]) -> List<Verdict> fails BadAp
     @check_count(apple) catch count { fail BadApple { index, count } }
   }
 
+  if apples.size < votes_worth_sharing / @tree_count { return apples.map(apple => @verdict(apple)) }
   parallel.map(apples, apple => @verdict(apple))
 }
 

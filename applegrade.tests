@@ -185,6 +185,14 @@ test "an apple gets the same verdict alone as anywhere in any batch" (seed: u64)
   }
 }
 
+test "a batch that's large enough to share among cores gets the same verdicts, in order" {
+  var rng = random.new(1)
+  shape = Shape { trees: 300, measurements: 3, grades: 5, fork_chance: 0.5 }
+  model = Model.load(samples.forest(edit rng, shape).model_text())
+  apples = samples.apples(edit rng, shape, votes_worth_sharing / shape.trees + each(-1, 0, 1))
+  expect model.grade_batch(apples) == apples.map(apple => model.grade(apple))
+}
+
 test "one apple's missing measurement doesn't touch its neighbors" {
   at = each(0..9)
   var apples = List<List<F32>>.filled(9, [180.0, 0.0])
