@@ -64,8 +64,8 @@ pub fn Model.load(text: Str) -> Model fails ModelError {
 
 // Returns the grade that the most trees vote for, or the worst of those that are tied.
 pub fn Model.grade(self, apple: [F32]) -> Verdict fails WrongCount {
-  tested claim fails == (apple.size != @measurements.size)
-  tested claim if succeeds {
+  claim fails == (apple.size != @measurements.size)
+  claim if succeeds {
     result.votes.size == @grades.size and result.follows_its_votes()
   }
 
@@ -77,9 +77,9 @@ pub fn Model.grade(self, apple: [F32]) -> Verdict fails WrongCount {
 // since idle cores share the work. If an apple has the wrong number of measurements, this fails
 // with the first such, and grades none.
 pub fn Model.grade_batch(self, apples: [List<F32>]) -> List<Verdict> fails BadApple {
-  tested claim fails == apples.any(apple => apple.size != @measurements.size)
-  tested claim if succeeds { result.size == apples.size }
-  tested claim if succeeds {
+  claim fails == apples.any(apple => apple.size != @measurements.size)
+  claim if succeeds { result.size == apples.size }
+  claim if succeeds {
     every verdict in result {
       verdict.votes.size == @grades.size and verdict.follows_its_votes()
     }
@@ -96,7 +96,7 @@ pub fn Model.grade_batch(self, apples: [List<F32>]) -> List<Verdict> fails BadAp
 // Returns the leaf that each tree selects. A tree's leaves are counted from 0, in the order of its
 // `vote` lines.
 pub fn Model.leaves(self, apple: [F32]) -> List<Int> fails WrongCount {
-  tested claim fails == (apple.size != @measurements.size)
+  claim fails == (apple.size != @measurements.size)
 
   @check_count(apple)
   blocks.leaves(@blocks, apple)
@@ -109,7 +109,7 @@ fn Model.check_count(self, apple: [F32]) fails WrongCount {
 }
 
 fn Model.verdict(self, apple: [F32]) -> Verdict {
-  tested claim result.votes.size == @grades.size and result.follows_its_votes()
+  claim result.votes.size == @grades.size and result.follows_its_votes()
 
   votes = sections.tally(@sections, @grades.size, apple)
   Verdict { grade: winner(votes), votes }

@@ -177,7 +177,7 @@ fn Section.add_route(edit self, take like: Route, changed: Rows, cleared: Rows) 
 
 // Returns how many trees vote for each grade.
 pub simd fn tally(sections: [Section], grade_count: Size, apple: [F32]) -> List<Int> {
-  tested claim result.size == grade_count
+  claim result.size == grade_count
 
   var votes = List.filled(grade_count, 0)
   for section in sections {

@@ -13,6 +13,10 @@ pub fn winner(votes: [Int]) -> Size {
   // A branch here would be hard to predict, and would keep the next apple from starting early.
   var best: Size = 0, most = votes[0]
   for grade in 1..votes.size {
+    invariant best < grade and most == votes[best]
+    invariant every earlier in 0..grade { votes[earlier] <= most }
+    invariant every worse in 0..best { votes[worse] < most }
+
     best = max(best, grade * Int(votes[grade] > most))
     most = max(most, votes[grade])
   }
