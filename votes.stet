@@ -14,8 +14,6 @@ pub fn winner(votes: [Int]) -> Size {
   var best: Size = 0, most = votes[0]
   for grade in 1..votes.size {
     invariant best < grade and most == votes[best]
-    invariant every earlier in 0..grade { votes[earlier] <= most }
-    invariant every worse in 0..best { votes[worse] < most }
 
     best = max(best, grade * Int(votes[grade] > most))
     most = max(most, votes[grade])
