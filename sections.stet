@@ -124,11 +124,8 @@ fn Section.add_ladder(edit self, measurement: Size, levels: [[PlacedSplit]]) {
   for level in levels {
     for PlacedSplit { place, split } in level {
       mark(edit asked, place, split.left | split.right)
-      mark(
-        edit if_missing,
-        place,
-        if split.question.missing_goes_left { split.right } else { split.left },
-      )
+      not_taken = if split.question.missing_goes_left { split.right } else { split.left }
+      mark(edit if_missing, place, not_taken)
     }
   }
 
@@ -240,11 +237,12 @@ inline fn Ballot.count(self, selected: Rows) -> u64 {
     }
   }
 
-  var packed = [u64(0); lanes], sum: u64 = 0
+  var packed = [u64(0); lanes], halves = [u64(0); 4]
   for g in 0..ballot_size {
-    for k in 0..lanes { packed[k] |= counts[g][k] <<% (g * count_bits) }
+    for k in 0..lanes { packed[k] += counts[g][k] << (g * count_bits) }
   }
 
-  for k in 0..lanes { sum = sum +% packed[k] }
-  sum
+  // A plain loop over the lanes would add them one at a time, to check each sum.
+  for k in 0..4 { halves[k] = packed[k] + packed[k + 4] }
+  (halves[0] + halves[2]) + (halves[1] + halves[3])
 }
