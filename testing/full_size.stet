@@ -27,6 +27,10 @@ fn main() {
   compare(Shape { trees: 300, measurements: 12, grades: 5, fork_chance: 0.9, tenths: 1000 }, 50_000)
   compare(Shape { trees: 2000, measurements: 2, grades: 2, fork_chance: 1.0, tenths: 99_999 }, 3000)
 
+  // These fill a section: first its rows, and then its splits, on as many ladders as can be.
+  compare(Shape { trees: 1000, measurements: 5, grades: 200, fork_chance: 1.0, tenths: 300 }, 1000)
+  compare(Shape { trees: 1000, measurements: 70_000, grades: 2, fork_chance: 1.0 }, 20)
+
   // Nothing limits these counts, so try some that are too large for 8 or 16 bits.
   compare(Shape { trees: 70_000, measurements: 3, grades: 1, fork_chance: 0.3 }, 9)
   compare(Shape { trees: 200, measurements: 70_000, grades: 70_000, fork_chance: 1.0 }, 9)
