@@ -4,6 +4,9 @@
 - **Should an apple with no measurements at all be graded?** Today it is: every tree follows its
   branches for a missing measurement, so the model's author decides where such an apple goes. A
   sorter that would rather send it round again has to look for that before it asks for a grade.
+- **May leaves that vote alike share a bit of their tree's mask?** The spec has each tree select its
+  exact leaf. Today `Model.leaves` does, while grading only narrows a tree down to a group of leaves
+  that has that one and votes as it does. Every grade and tally is the same either way.
 
 ## Rules that must always hold
 1. Each tree picks the leaf that I'd reach by walking its branches by hand, even when a measurement

@@ -1,5 +1,5 @@
 # applegrade
-Grades apples from their measurements, by the votes of hundreds of small decision trees. It loads and checks a model, and returns each apple's grade and tally. Vector instructions evaluate 16 trees at a time, so 50,000 apples take about a twentieth of a second with 300 trees.
+Grades apples from their measurements, by the votes of hundreds of small decision trees. It loads and checks a model, and returns each apple's grade and tally. Vector instructions evaluate hundreds of trees at a time, so with 300 trees an apple takes about a quarter of a microsecond, and a batch of 50,000 about 5 ms on four cores.
 
 ## Using it
 Add this folder to your program with `stet add PATH orchard/applegrade`.
@@ -46,7 +46,7 @@ An apple is a list of F32s, in the order of `model.measurements`. Grading never 
 |-|-|-|
 | `Model.load(text)` | A model, with its `measurements`, `grades` and `tree_count` | `ModelError`, which has the line and the problem |
 | `model.grade(apple)` | A `Verdict`. Its `grade` is a position in `model.grades`, and its `votes` has a count for each grade | `WrongCount`, if the apple has too few or too many measurements |
-| `model.grade_batch(apples)` | The same verdict for each apple, in order, and sooner | `BadApple`, for the first such apple. None are graded |
+| `model.grade_batch(apples)` | The same verdict for each apple, in order. Idle cores share a large batch, and `STET_CORES=1` keeps it on one | `BadApple`, for the first such apple. None are graded |
 | `model.leaves(apple)` | The leaf that each tree selects, counting its `vote` lines from 0 | `WrongCount` |
 
 The demo makes up a model of 300 trees and 50,000 apples, and grades them:
@@ -70,16 +70,22 @@ Indentation, blank lines and lines that start with `#` are ignored.
 - **Ties.** The grade with the most votes wins, and a tie goes to the worst of the tied grades.
 
 ## How it works
-Each tree has a 32-bit mask of its possible leaves, in one lane of a vector. A shuffle hands each lane the measurement that its split asks about, one comparison tests them all against their thresholds, and the lanes that would go right clear their left branch's leaves. After the last split, each tree's leftmost survivor is its answer. blocks.stet says why.
+Each tree has a bit mask of its possible leaves. Comparisons clear the leaves that they rule out, and each tree's leftmost survivor is its answer.
+1. **Compare.** Two vector steps compare a measurement with up to 526 of the trees' thresholds, which are kept in order (ladders.stet).
+2. **Clear.** Where it falls among them says which leaves those comparisons rule out. That's worked out as the model loads, so one instruction clears 512 bits of masks (sections.stet). Leaves that vote alike share a bit where they can (outlines.stet).
+3. **Count.** The masks lie end to end, so one addition finds many trees' leftmost survivors (rows.stet). Counting those bits gives the tally.
 
-bench/main.stet builds like the demo. These are its times for 50,000 apples and 300 full trees, on one core of a 2.1 GHz Xeon:
+`model.leaves` has to tell every leaf apart, so it has its own smaller and slower layout, with a tree in each of 16 lanes (blocks.stet).
 
-| Measurements | Plain walk | One at a time, AVX2 | Batch, AVX2 | Batch, AVX-512 |
-|-:|-:|-:|-:|-:|
-| 8 | 380 ms | 95 ms | 70 ms | 50 ms |
-| 32 | 340 ms | 180 ms | 135 ms | 90 ms |
+bench/packhouse.stet builds like the demo. It trains a model of 300 trees, 12 measurements and 5 grades, which loads in 6 ms and takes about 1 MB. These are its times on a 2.1 GHz Xeon, where they vary by a fifth from run to run:
 
-Other processors haven't been timed. An x86-64 without AVX2 has no such shuffle, so expect it to be much slower.
+| | AVX-512 | AVX2 |
+|-|-:|-:|
+| 5,000,000 apples in batches of 50,000, on four cores | 0.55 s | 1.2 s |
+| The same on one core | 1.15 s | 2.9 s |
+| 1,000,000 apples one at a time | 0.23 s | 0.6 s |
+
+It peaks at 12 MB, of which a batch's apples and verdicts are 7.6 MB. bench/main.stet times other shapes of model beside a plain walk. The package gains the most when many splits ask about each measurement. With thousands of measurements or grades, a plain walk is faster. Other processors haven't been timed.
 
 ## What's proved
 These hold for every call that returns:
@@ -88,8 +94,8 @@ These hold for every call that returns:
 - The reader only accepts a model that has a measurement, a grade and a tree, and whose trees are at most five splits deep, have finite thresholds, and refer only to measurements and grades that exist. That it accepts good models, and reads them as they're written, is only tested.
 
 ## What's only tested
-- Each tree selects the leaf that a plain walk reaches, and votes once for that leaf's grade.
+- Each tree selects the leaf that a plain walk reaches, and votes once for that leaf's grade. Leaves and votes come from separate code, and each is tested.
 - An apple gets the same verdict alone as in any batch.
 - A model that's cut short, or has lost or repeated a line, is refused. There's no checksum, so a changed digit goes unnoticed.
 
-The plain walk is testing/plain.stet, which shares no code with the package. The two are compared on generated models, with measurements that are on a threshold, one float to either side, infinite or missing. test/full_size.sh repeats that on 50,000 apples with the processor's own vector instructions. The indexes and shifts that lay out and evaluate the trees are checked at run time where they aren't proved.
+The plain walk is testing/plain.stet, which shares no code with the package. The two are compared on generated models, with measurements that are on a threshold, one float to either side, infinite or missing. test/full_size.sh repeats that on 50,000 apples, with the processor's own vector instructions and on several cores. The indexes and shifts that lay out and evaluate the trees are checked at run time where they aren't proved.
