@@ -8,7 +8,7 @@ import parallel
 import ./blocks { Block }
 import ./reader
 import ./sections { Section }
-import ./trees
+import ./trees { Tree, is_sound }
 import ./votes { winner }
 
 // The most splits that a tree may have on a path from its root to a leaf.
@@ -46,17 +46,30 @@ pub type Model {
   pub readonly measurements: List<Text>,
   pub readonly grades: List<Text>,  // These go from worst to best.
   pub readonly tree_count: Size,
+  trees: ProofOnly<List<Tree>>,  // The trees as they were read, which only claims need.
   sections: List<Section>,
   blocks: List<Block>,
 } where grades.size > 0 and tree_count > 0
+  claim @measurements.size > 0 and @trees.size == @tree_count
+  claim every tree in @trees { is_sound(tree, max_depth, @measurements.size, @grades.size) }
 
 // Reads and checks a model's text, whose format is in README.md.
 pub fn Model.load(text: Str) -> Model fails ModelError {
+  // A model is refused just when the reader refuses it, and otherwise has all that was read.
+  claim if reader.read_forest(text) fails error { fails refusal and refusal == error }
+  claim if reader.read_forest(text) returns written {
+    succeeds
+      and result.measurements == written.measurements
+      and result.grades == written.grades
+      and identical(result.trees, written.trees)
+  }
+
   forest = reader.read_forest(text)
   Model {
     measurements: forest.measurements,
     grades: forest.grades,
     tree_count: forest.trees.size,
+    trees: proof_only(forest.trees),
     sections: sections.lay_out(forest.trees, forest.grades.size),
     blocks: forest.trees.chunks(blocks.lanes).map(chunk => Block.new(chunk)),
   }
@@ -65,6 +78,10 @@ pub fn Model.load(text: Str) -> Model fails ModelError {
 // Returns the grade that the most trees vote for, or the worst of those that are tied.
 pub fn Model.grade(self, apple: [F32]) -> Verdict fails WrongCount {
   claim fails == (apple.size != @measurements.size)
+  claim if fails count {
+    count.needed == @measurements.size and count.given == apple.size
+  }
+
   claim if succeeds {
     result.votes.size == @grades.size and result.follows_its_votes()
   }
@@ -79,6 +96,20 @@ pub fn Model.grade(self, apple: [F32]) -> Verdict fails WrongCount {
 pub fn Model.grade_batch(self, apples: [List<F32>]) -> List<Verdict> fails BadApple {
   claim fails == apples.any(apple => apple.size != @measurements.size)
   claim if succeeds { result.size == apples.size }
+
+  // A refusal names the first apple that would be refused alone, and gives the same reason.
+  claim if fails bad {
+    bad.index < apples.size
+      and (every apple in apples[..bad.index] { apple.size == @measurements.size })
+      and @grade(apples[bad.index]) fails count
+      and count == bad.count
+  }
+
+  // An apple gets the verdict that it would get alone.
+  claim if succeeds {
+    every at, apple in apples { result[at] == @grade(apple) }
+  }
+
   claim if succeeds {
     every verdict in result {
       verdict.votes.size == @grades.size and verdict.follows_its_votes()
@@ -97,6 +128,9 @@ pub fn Model.grade_batch(self, apples: [List<F32>]) -> List<Verdict> fails BadAp
 // `vote` lines.
 pub fn Model.leaves(self, apple: [F32]) -> List<Int> fails WrongCount {
   claim fails == (apple.size != @measurements.size)
+  claim if fails count {
+    count.needed == @measurements.size and count.given == apple.size
+  }
 
   @check_count(apple)
   blocks.leaves(@blocks, apple)
