@@ -10,6 +10,7 @@ import ./reader
 import ./sections { Section }
 import ./trees { Tree, is_sound }
 import ./votes { winner }
+import ./walk
 
 // The most splits that a tree may have on a path from its root to a leaf.
 pub const max_depth = trees.max_depth
@@ -52,6 +53,7 @@ pub type Model {
 } where grades.size > 0 and tree_count > 0
   claim @measurements.size > 0 and @trees.size == @tree_count
   claim every tree in @trees { is_sound(tree, max_depth, @measurements.size, @grades.size) }
+  claim identical(@blocks.flat_map(block => block.trees), @trees)
 
 // Reads and checks a model's text, whose format is in README.md.
 pub fn Model.load(text: Str) -> Model fails ModelError {
@@ -65,13 +67,17 @@ pub fn Model.load(text: Str) -> Model fails ModelError {
   }
 
   forest = reader.read_forest(text)
+  prove every tree in forest.trees { walk.leaf_count(tree) <= 32 } by {
+    walk.depth_limits_leaves(tree, max_depth, forest.measurements.size, forest.grades.size)
+  }
+
   Model {
     measurements: forest.measurements,
     grades: forest.grades,
     tree_count: forest.trees.size,
     trees: proof_only(forest.trees),
     sections: sections.lay_out(forest.trees, forest.grades.size),
-    blocks: forest.trees.chunks(blocks.lanes).map(chunk => Block.new(chunk)),
+    blocks: blocks.lay_out(forest.trees),
   }
 }
 
@@ -131,6 +137,9 @@ pub fn Model.leaves(self, apple: [F32]) -> List<Int> fails WrongCount {
   claim if fails count {
     count.needed == @measurements.size and count.given == apple.size
   }
+
+  // Each tree selects the leaf that a plain walk reaches.
+  claim if succeeds { result == @trees.map(tree => walk.leaf(tree, apple)) }
 
   @check_count(apple)
   blocks.leaves(@blocks, apple)

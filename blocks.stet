@@ -6,10 +6,14 @@
 // split. The leftmost survivor is then the leaf that the walk reaches:
 // - That leaf is never cleared, since the walk went left at each split that has it on the left.
 // - Each leaf to its left is cleared, by the split where their paths part, as the walk went right.
+part proofs/blocks
+
 import ./trees { Question, Tree }
+import ./walk
 
 pub const lanes = 16
 
+type Lane = Int where 0 <= it < lanes
 type Masks = [u32; lanes]
 
 // An apple's measurements are held in pages of eight. One shuffle instruction can hand each lane
@@ -24,8 +28,15 @@ fn locate(measurement: Size) -> (Size, Slot) {
   (measurement / page_size, Slot(measurement % page_size))
 }
 
-pub type Block { comparisons: List<Comparison>, detours: List<Detour>, tree_count: Size }
-  where tree_count <= lanes
+pub type Block {
+  pub readonly trees: ProofOnly<List<Tree>>,
+  comparisons: List<Comparison>,
+  detours: List<Detour>,
+  tree_count: Size,
+} where tree_count <= lanes
+  claim @trees.size == @tree_count
+  claim every tree in @trees { walk.leaf_count(tree) <= 32 }
+  claim stand_for(@comparisons, @detours, @trees)
 
 // Up to one split from each tree, all on measurements of the same page. Where the measurement in a
 // lane's slot is above its threshold, the lane loses the leaves in `clears`. A lane with no split
@@ -41,45 +52,108 @@ type Comparison {
 // This has the leaves that are cleared by the splits that send it right instead.
 type Detour { page: Size, slot: Slot, clears: Masks = [0; lanes] }
 
-pub fn Block.new(forest: [Tree]) -> Block {
+pub fn lay_out(forest: [Tree]) -> List<Block> {
+  proved require every tree in forest { walk.leaf_count(tree) <= 32 }
+  claim identical(result.flat_map(block => block.trees), forest)
+
+  var blocks = List<Block>(), first: Size = 0
+  while first < forest.size {
+    invariant first <= forest.size
+      and identical(blocks.flat_map(block => block.trees), forest[..first])
+
+    end = min(first + lanes, forest.size)
+    blocks.push(Block.new(forest[first..end]))
+    first = end
+  }
+
+  blocks
+}
+
+fn Block.new(forest: [Tree]) -> Block {
   require forest.size <= lanes
+  proved require every tree in forest { walk.leaf_count(tree) <= 32 }
+  claim identical(result.trees, forest)
 
   var comparisons = Map<Size, List<Comparison>>(), detours = Map<Size, Detour>()
   for lane, tree in forest {
+    invariant are_by_page(comparisons) and are_by_measurement(detours)
+    invariant are_free_from(comparisons, lane, SpecMap<Size, Int>())
+    invariant have_splits(comparisons, detours, forest[..lane], [])
+
     var outline = Outline {}
     outline.add(tree)
 
     // A tree's first split on a page shares a comparison with the other trees' first splits on it,
     // and so on.
     var used = Map<Size, Int>()
-    for (question, clears) in outline.splits {
-      (page, slot) = locate(question.measurement)
+    for done, (question, clears) in outline.splits {
+      invariant are_by_page(comparisons) and are_by_measurement(detours)
+      invariant are_free_from(comparisons, lane, SpecMap.of(used))
+      invariant have_splits(comparisons, detours, forest[..lane], outline.splits[..done])
+
+      (page, _) = locate(question.measurement)
       at = used.get(page) else 0
       used.increment(page)
 
-      edit shared = comparisons.get_or_insert(page, [])
-      if at == shared.size { shared.push(Comparison { page }) }
-      shared[at].slots[lane] = slot
-      shared[at].thresholds[lane] = question.threshold
-      shared[at].clears[lane] = clears
-
+      add_comparison(edit comparisons, lane, at, question, clears)
       if not question.missing_goes_left {
-        detours.get_or_insert(question.measurement, Detour { page, slot }).clears[lane] |= clears
+        add_detour(edit detours, lane, question.measurement, clears)
       }
     }
   }
 
   Block {
+    trees: proof_only(forest),
     comparisons: comparisons.values().flat_map(shared => shared),
     detours: detours.values(),
     tree_count: forest.size,
   }
 }
 
+// Puts a split in a lane that's free, in the comparison at this position among its page's.
+fn add_comparison(
+  edit comparisons: Map<Size, List<Comparison>>,
+  lane: Lane,
+  at: Size,
+  question: Question,
+  clears: u32,
+) {
+  spec own_page = question.measurement / page_size
+
+  proved require are_by_page(comparisons) and is_free(comparisons, own_page, at, lane)
+  claim are_by_page(comparisons) and takes_only(old comparisons, comparisons, own_page, at, lane)
+  claim adds_comparison(old comparisons, comparisons, lane, question, clears)
+
+  (page, slot) = locate(question.measurement)
+  edit shared = comparisons.get_or_insert(page, [])
+  spec before = shared
+  if at == shared.size { shared.push(Comparison { page }) }
+  shared[at].slots[lane] = slot
+  shared[at].thresholds[lane] = question.threshold
+  shared[at].clears[lane] = clears
+  prove adds_to_page(before, shared, lane, question, clears)
+}
+
+fn add_detour(edit detours: Map<Size, Detour>, lane: Lane, measurement: Size, clears: u32) {
+  proved require are_by_measurement(detours)
+  claim are_by_measurement(detours) and adds_detour(old detours, detours, lane, measurement, clears)
+
+  (page, slot) = locate(measurement)
+  detours.get_or_insert(measurement, Detour { page, slot }).clears[lane] |= clears
+}
+
 // A tree without its branches: each split with the leaves of its left branch.
 type Outline { splits: List<(Question, u32)> = [], leaf_count: Size = 0 }
 
 fn Outline.add(edit self, tree: Tree) {
+  claim @leaf_count == old @leaf_count + walk.leaf_count(tree)
+  claim every apple: List<F32> {
+    every leaf in 0..32 {
+      is_cleared(@splits, apple, leaf)
+        == (is_cleared(old @splits, apple, leaf) or rules_out(tree, old @leaf_count, apple, leaf))
+    }
+  }
+
   match tree {
     :vote(_) => @leaf_count += 1
     :split(question, left, right) => {
@@ -99,23 +173,51 @@ fn leaves_between(first: Size, end: Size) -> u32 {
   (u32(1) << end) - (u32(1) << first)
 }
 
-inline fn Block.survivors(self, pages: [Page], has_missing: Bool) -> Masks {
+inline fn Block.survivors(self, pages: [Page], has_missing: Bool, _apple: [F32]) -> Masks {
+  proved require holds_apple(pages, _apple) and has_missing == _apple.any(value => value.is_nan())
+  claim every lane in 0..@tree_count {
+    result[lane].trailing_zeros() == walk.leaf(@trees[lane], _apple)
+  }
+
   // These gather the cleared leaves, and are flipped at the end, which is faster with AVX2.
   var masks = [u32(0); lanes]
-  for comparison in @comparisons {
+  for done, comparison in @comparisons {
+    invariant every k in 0..lanes { is_lane_after(masks[k], k, @comparisons[..done], [], _apple) }
+
     page = pages[comparison.page]
+    spec before = masks
     for k in 0..lanes {
+      invariant every j in k..lanes { masks[j] == before[j] }
+      invariant every j in 0..k { comparison.turns(before[j], masks[j], j, _apple) }
+
       is_above = page[comparison.slots[k]] > comparison.thresholds[k]
       masks[k] |= if is_above { comparison.clears[k] } else { 0 }
     }
   }
 
   if has_missing {
-    for detour in @detours {
+    for done, detour in @detours {
+      invariant every k in 0..lanes {
+        is_lane_after(masks[k], k, @comparisons, @detours[..done], _apple)
+      }
+
       // An `if` here would be a branch that's hard to predict.
       all_or_none = 0 -% u32(Int(pages[detour.page][detour.slot].is_nan()))
-      for k in 0..lanes { masks[k] |= detour.clears[k] & all_or_none }
+      spec before = masks
+      for k in 0..lanes {
+        invariant every j in k..lanes { masks[j] == before[j] }
+        invariant every j in 0..k { detour.turns(before[j], masks[j], j, _apple) }
+
+        masks[k] |= detour.clears[k] & all_or_none
+      }
     }
+  }
+
+  prove every k in 0..lanes { is_lane_after(masks[k], k, @comparisons, @detours, _apple) }
+  prove every k in 0..@tree_count {
+    (~masks[k]).trailing_zeros() == walk.leaf(@trees[k], _apple)
+  } by {
+    leftmost_is_reached(self, k, masks[k], _apple)
   }
 
   for k in 0..lanes { masks[k] = ~masks[k] }
@@ -124,6 +226,8 @@ inline fn Block.survivors(self, pages: [Page], has_missing: Bool) -> Masks {
 
 // Returns the leaf that each tree selects, counted from the left.
 pub simd fn leaves(blocks: [Block], apple: [F32]) -> List<Int> {
+  claim result == blocks.flat_map(block => block.trees).map(tree => walk.leaf(tree, apple))
+
   var pages = List.filled(apple.size.ceil_div(page_size), [F32(0); page_size])
   for measurement, value in apple {
     (page, slot) = locate(measurement)
@@ -133,7 +237,7 @@ pub simd fn leaves(blocks: [Block], apple: [F32]) -> List<Int> {
   has_missing = apple.any(value => value.is_nan())
   var selected = List<Int>()
   for block in blocks {
-    masks = block.survivors(pages, has_missing)
+    masks = block.survivors(pages, has_missing, apple)
     for mask in masks[..block.tree_count] { selected.push(mask.trailing_zeros()) }
   }
 

@@ -105,12 +105,19 @@ fn read_tree(edit lines: Lines, measurements: Names, grades: Names, levels: Leve
 
   if levels == 0 { fail lines.error(:too_deep) }
   measurement = measurements.get(name) else fail lines.error(:unknown_measurement(name))
-  threshold = number.to_f32() else fail lines.error(:bad_threshold(number))
+  threshold = read_threshold(number) else fail lines.error(:bad_threshold(number))
 
   left = read_tree(edit lines, measurements, grades, levels - 1)
   if lines.next() is not ["else"] { fail lines.error(:expected("`else`")) }
   right = read_tree(edit lines, measurements, grades, levels - 1)
   :split(Question { measurement, threshold, missing_goes_left }, left, right)
+}
+
+fn read_threshold(word: Str) -> F32? {
+  claim if result is some(threshold) { threshold.is_finite() }
+
+  threshold = try word.to_f32()
+  if threshold.is_finite() { threshold } else { none }
 }
 
 type Lines { all: List<Str>, done: Size } where done <= all.size

@@ -13,6 +13,7 @@ pub type Tree = vote(Size) | split(Question, Tree, Tree)
 
 // An apple goes left if this measurement is at most the threshold, and right if it's above.
 pub data Question { measurement: Size, threshold: F32, missing_goes_left: Bool }
+  where threshold.is_finite()
 
 // Says that no path has more than `levels` splits, that every threshold is finite, and that the
 // tree names only measurements and grades that exist.

@@ -1,0 +1,39 @@
+// The plain walk down a tree's branches, which says what the vector code has to find. Only claims
+// use it.
+import ./trees { Question, Tree, is_sound }
+
+// A model only asks about measurements that its apples have, so the 0 never decides a walk.
+pub spec fn reading(apple: [F32], measurement: Int) -> F32 { apple.get(measurement) else 0.0 }
+
+pub spec fn goes_left(question: Question, apple: [F32]) -> Bool {
+  value = reading(apple, question.measurement)
+  if value.is_nan() { question.missing_goes_left } else { value <= question.threshold }
+}
+
+pub spec fn leaf_count(tree: Tree) -> Int {
+  claim result > 0
+
+  match tree {
+    :vote(_) => 1
+    :split(_, left, right) => leaf_count(left) + leaf_count(right)
+  }
+}
+
+// The leaf that a walk reaches, counted from the left.
+pub spec fn leaf(tree: Tree, apple: [F32]) -> Int {
+  claim 0 <= result < leaf_count(tree)
+
+  match tree {
+    :vote(_) => 0
+    :split(question, left, right) => if goes_left(question, apple) {
+      leaf(left, apple)
+    } else {
+      leaf_count(left) + leaf(right, apple)
+    }
+  }
+}
+
+pub proof fn depth_limits_leaves(tree: Tree, levels: Int, measurements: Int, grades: Int) {
+  require is_sound(tree, levels, measurements, grades)
+  claim levels >= 0 and leaf_count(tree) <= 1 << levels
+}
