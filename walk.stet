@@ -37,3 +37,15 @@ pub proof fn depth_limits_leaves(tree: Tree, levels: Int, measurements: Int, gra
   require is_sound(tree, levels, measurements, grades)
   claim levels >= 0 and leaf_count(tree) <= 1 << levels
 }
+
+// The grade that a walk's leaf votes for.
+pub spec fn vote(tree: Tree, apple: [F32]) -> Size {
+  match tree {
+    :vote(grade) => grade
+    :split(question, left, right) => if goes_left(question, apple) {
+      vote(left, apple)
+    } else {
+      vote(right, apple)
+    }
+  }
+}
