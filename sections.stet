@@ -6,6 +6,8 @@
 //
 // A measurement's step on a ladder settles all of the ladder's comparisons. So the leaves that they
 // clear together are worked out for every step as the model is loaded.
+part proofs/sections
+
 import ./ladders { Ladders }
 import ./outlines { Outline, Split }
 import ./rows { Place, Row, Rows, blank_row, blank_rows, lanes, mark, max_rows, word_bits }
@@ -96,6 +98,8 @@ fn Section.new(placed: [PlacedTree]) -> Section {
   // The lists keep their spare room, which is never touched. Trimming them raises the peak.
   for measurement, edit splits in asking {
     splits.sort_by(placed_split => -placed_split.split.question.threshold)
+    prove are_in_order(splits)
+    proof runs_are_levels(splits)
     levels = splits.chunks_by(placed_split => placed_split.split.question.threshold)
     for ladder in levels.chunks(ladders.max_thresholds) { section.add_ladder(measurement, ladder) }
   }
@@ -120,6 +124,8 @@ fn Ballot.new(grades: [Size], voters: Map<Size, Rows>, row_count: Size) -> Ballo
 // Each level has the splits that share a threshold, and the highest comes first. An apple goes left
 // at the levels that it's at or below, and right at the rest.
 fn Section.add_ladder(edit self, measurement: Size, levels: [[PlacedSplit]]) {
+  proved require are_levels(levels)
+
   var if_missing = blank_rows, asked = blank_rows
   for level in levels {
     for PlacedSplit { place, split } in level {
