@@ -72,8 +72,8 @@ Indentation, blank lines and lines that start with `#` are ignored.
 ## How it works
 Each tree has a bit mask of its possible leaves. Comparisons clear the leaves that they rule out, and each tree's leftmost survivor is its answer.
 1. **Compare.** Two vector steps compare a measurement with up to 526 of the trees' thresholds, which are kept in order (ladders.stet).
-2. **Clear.** Where it falls among them says which leaves those comparisons rule out. That's worked out as the model loads, so one instruction clears 512 bits of masks (sections.stet). Leaves that vote alike share a bit where they can (outlines.stet).
-3. **Count.** The masks lie end to end, so one addition finds many trees' leftmost survivors (rows.stet). Counting those bits gives the tally.
+2. **Clear.** Where it falls among them says which leaves those comparisons rule out. That's worked out as the model loads, so one instruction clears 512 bits of masks (sieves.stet). Leaves that vote alike share a bit where they can (outlines.stet).
+3. **Count.** The masks lie end to end, so one addition finds many trees' leftmost survivors (rows.stet). Counting those bits gives the tally (sections.stet).
 
 `model.leaves` has to tell every leaf apart, so it has its own smaller and slower layout, with a tree in each of 16 lanes (blocks.stet).
 

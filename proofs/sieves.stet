@@ -1,5 +1,5 @@
-// Why a section's routes clear the right leaves, and its ballots count the right votes.
-part of sections
+// Why a step's route clears just the bits that its ladder's splits rule out.
+part of sieves
 
 spec fn threshold_of(placed: PlacedSplit) -> F32 { placed.split.question.threshold }
 
