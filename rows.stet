@@ -2,6 +2,7 @@
 //
 // Lane k of each row carries on from lane k of the row before, so there are eight long strings of
 // bits. Masks lie end to end in those, with no gaps, and one may straddle two rows.
+part proofs/rows
 
 pub const lanes = 8
 pub const word_bits = 64
@@ -18,12 +19,35 @@ pub const blank_rows: Rows = [blank_row; max_rows]
 // Where a tree's mask has its bit 0.
 pub data Place { lane: Size, start: Size }
 
+// Claims name a bit of some rows by its cell.
+pub data Cell { row: RowIndex, lane: Lane, shift: Shift }
+pub type RowIndex = Int where 0 <= it < max_rows
+pub type Lane = Int where 0 <= it < lanes
+pub type Shift = Int where 0 <= it < word_bits
+
+// How far along its lane the cell is.
+pub spec fn Cell.at(self) -> Int { @row * word_bits + @shift }
+
+pub spec fn has(rows: Rows, cell: Cell) -> Bool { has_bit(rows[cell.row][cell.lane], cell.shift) }
+
+// The cell is one of these bits of the mask that's at this place.
+pub spec fn Place.covers(self, bits: u32, cell: Cell) -> Bool {
+  cell.lane == @lane and has_bit32(bits, cell.at() - @start)
+}
+
 // Sets these bits of the mask that's at a place.
 pub fn mark(edit rows: Rows, place: Place, bits: u32) {
+  claim every cell: Cell {
+    has(rows, cell) == (has(old rows, cell) or place.covers(bits, cell))
+  }
+
   (row, shift) = (place.start / word_bits, place.start % word_bits)
+  proof shifted_bits(rows[min(row, max_rows - 1)][min(place.lane, lanes - 1)], bits, shift)
   rows[row][place.lane] |= u64(bits) <<% shift
   if shift > 0 {
     overhang = u64(bits) >> (word_bits - shift)
+    proof overhanging_bits(rows[min(row + 1, max_rows - 1)][place.lane], bits, shift)
+    proof overhanging_bits(0, bits, shift)
     if overhang != 0 { rows[row + 1][place.lane] |= overhang }
   }
 }
