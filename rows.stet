@@ -35,6 +35,36 @@ pub spec fn Place.covers(self, bits: u32, cell: Cell) -> Bool {
   cell.lane == @lane and has_bit32(bits, cell.at() - @start)
 }
 
+// A mask's lead runs from its bit 0 to its leftmost survivor.
+pub spec data Lead { lane: Int, start: Int, survivor: Int }
+
+// These are the leads of all the masks, and none runs into another.
+pub spec fn are_leads(leads: [Lead], cleared: Rows, starts: Rows, row_count: Int) -> Bool {
+  (every lead in leads {
+    0 <= lead.lane < lanes
+      and 0 <= lead.start <= lead.survivor < min(lead.start + 32, row_count * word_bits)
+  })
+    and (every j in 0..leads.size {
+      every i in 0..j {
+        leads[i].lane != leads[j].lane or leads[i].survivor < leads[j].start
+      }
+    })
+    and (every cell: Cell {
+      has(starts, cell) == any lead in leads { lead.lane == cell.lane and lead.start == cell.at() }
+    })
+    and every cell: Cell {
+      every lead in leads {
+        if lead.lane == cell.lane and lead.start <= cell.at() <= lead.survivor {
+          has(cleared, cell) == (cell.at() < lead.survivor)
+        }
+      }
+    }
+}
+
+pub spec fn survives_at(leads: [Lead], lane: Int, at: Int) -> Bool {
+  any lead in leads { lead.lane == lane and lead.survivor == at }
+}
+
 // Sets these bits of the mask that's at a place.
 pub fn mark(edit rows: Rows, place: Place, bits: u32) {
   claim every cell: Cell {
@@ -55,11 +85,38 @@ pub fn mark(edit rows: Rows, place: Place, bits: u32) {
 // Turns each mask's cleared bits into its leftmost survivor. `starts` has each mask's bit 0, and
 // adding that carries through the cleared bits to the first one that isn't. Every mask has a
 // survivor, so no carry reaches the next mask.
-pub inline fn keep_leftmost(edit masks: Rows, starts: Rows, row_count: Size) {
+pub inline fn keep_leftmost(
+  edit masks: Rows,
+  starts: Rows,
+  row_count: Size,
+  leads: ProofOnly<List<Lead>>,
+) {
+  proved require are_leads(leads, masks, starts, row_count)
+  claim every cell: Cell {
+    if cell.row < row_count { has(masks, cell) == survives_at(leads, cell.lane, cell.at()) }
+  }
+
   var carries = [u64(0); lanes]
   for r in 0..max_rows {
+    invariant every k in 0..lanes { carries[k] == Int(is_carried(leads, k, r * word_bits)) }
+    invariant every q in 0..r {
+      every k in 0..lanes { has_survivors(masks[q][k], leads, q, k) }
+    }
+
+    invariant every q in r..max_rows { masks[q] == (old masks)[q] }
+
     if r >= row_count { break }
+    spec before = masks
     for k in 0..lanes {
+      invariant every j in 0..lanes {
+        carries[j] == Int(is_carried(leads, j, (r + Int(j < k)) * word_bits))
+      }
+
+      invariant every j in 0..k { has_survivors(masks[r][j], leads, r, j) }
+      invariant every j in k..lanes { masks[r][j] == (old masks)[r][j] }
+      invariant every q in 0..max_rows { q == r or masks[q] == before[q] }
+
+      proof word_step(leads, old masks, starts, row_count, r, k, carries[k])
       cleared = masks[r][k]
       sum = cleared +% starts[r][k]
       masks[r][k] = (sum +% carries[k]) & ~cleared

@@ -18,7 +18,7 @@ test "a mask's leftmost survivor is found on either side of a row's end" {
       for at in start..start + survivor { set_bit(edit masks, 7, at) }
       set_bit(edit starts, 7, start)
       set_bit(edit expected, 7, start + survivor)
-      keep_leftmost(edit masks, starts, 2)
+      keep_leftmost(edit masks, starts, 2, proof_only([]))
       expect masks == expected
     }
   }
@@ -42,6 +42,6 @@ test "masks that lie end to end each keep just their leftmost survivor" (seed: u
     }
   }
 
-  keep_leftmost(edit masks, starts, row_count)
+  keep_leftmost(edit masks, starts, row_count, proof_only([]))
   expect masks == expected
 }

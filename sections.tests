@@ -43,8 +43,8 @@ test "each tree selects exactly one bit of its mask" (seed: u64) {
   [section] = lay_out(forest.trees, shape.grades) else panic("these trees fit in one section")
 
   for apple in samples.apples(edit rng, shape, 5) {
-    var masks = section.sieve.ruled_out(apple), selected = List<Int>()
-    rows.keep_leftmost(edit masks, section.starts, section.sieve.row_count)
+    masks = section.selected(apple)
+    var selected = List<Int>()
     for lane in 0..lanes {
       for at in 0..max_rows * word_bits {
         (row, shift) = (at / word_bits, at % word_bits)

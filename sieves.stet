@@ -7,6 +7,7 @@ part proofs/sieves
 import ./ladders { Ladders }
 import ./outlines { Outline, Split }
 import ./rows { Cell, Place, Row, Rows, blank_row, blank_rows, has, lanes, mark, max_rows }
+import ./trees { Tree }
 import ./walk
 
 // A split adds at most three entries to `clears` for each of the two pairs that its tree may be in,
@@ -32,7 +33,7 @@ type Pair = [Row; 2]
 const max_pairs = max_rows / 2
 const blank_pair: Pair = [blank_row; 2]
 
-pub data PlacedTree { place: Place, outline: Outline }
+pub data PlacedTree { place: Place, outline: Outline, tree: ProofOnly<Tree> }
 data PlacedSplit { place: Place, split: Split }
 
 // One of the tree's splits clears this cell.
@@ -79,7 +80,7 @@ fn by_measurement(placed: [PlacedTree]) -> Map<Size, List<PlacedSplit>> {
   claim are_filed(result) and have_splits(result, placed, [])
 
   var asking = Map<Size, List<PlacedSplit>>()
-  for done, PlacedTree { place, outline } in placed {
+  for done, PlacedTree { place, outline, .. } in placed {
     invariant are_filed(asking) and have_splits(asking, placed[..done], [])
 
     for filed, split in outline.splits {
