@@ -54,6 +54,7 @@ pub type Model {
   claim @measurements.size > 0 and @trees.size == @tree_count
   claim every tree in @trees { is_sound(tree, max_depth, @measurements.size, @grades.size) }
   claim identical(@blocks.flat_map(block => block.trees), @trees)
+  claim identical(sections.trees_of(@sections), @trees)
 
 // Reads and checks a model's text, whose format is in README.md.
 pub fn Model.load(text: Str) -> Model fails ModelError {
@@ -89,7 +90,7 @@ pub fn Model.grade(self, apple: [F32]) -> Verdict fails WrongCount {
   }
 
   claim if succeeds {
-    result.votes.size == @grades.size and result.follows_its_votes()
+    @is_tally(result.votes, apple) and result.follows_its_votes()
   }
 
   @check_count(apple)
@@ -117,8 +118,8 @@ pub fn Model.grade_batch(self, apples: [List<F32>]) -> List<Verdict> fails BadAp
   }
 
   claim if succeeds {
-    every verdict in result {
-      verdict.votes.size == @grades.size and verdict.follows_its_votes()
+    every at, verdict in result {
+      @is_tally(verdict.votes, apples[at]) and verdict.follows_its_votes()
     }
   }
 
@@ -152,10 +153,16 @@ fn Model.check_count(self, apple: [F32]) fails WrongCount {
 }
 
 fn Model.verdict(self, apple: [F32]) -> Verdict {
-  claim result.votes.size == @grades.size and result.follows_its_votes()
+  claim @is_tally(result.votes, apple) and result.follows_its_votes()
 
   votes = sections.tally(@sections, @grades.size, apple)
   Verdict { grade: winner(votes), votes }
+}
+
+// Each grade has the votes of just the trees whose plain walk reaches it.
+pub spec fn Model.is_tally(self, votes: [Int], apple: [F32]) -> Bool {
+  votes.size == @grades.size
+    and every grade, count in votes { count == walk.votes_for(@trees, apple, grade) }
 }
 
 // No grade has more votes than the one that's given, and every worse grade has fewer.

@@ -3,7 +3,7 @@
 // Each tree has a mask of its possible leaves, which outlines.stet lays out. A comparison rules out
 // the branch that the apple wouldn't take, whether or not a walk would come to that split. So only
 // the bits that belong on the walk's path survive, and the leftmost of them is the tree's answer.
-part proofs/sections
+part proofs/sections, proofs/ballots
 
 import ./outlines { Outline }
 import ./rows {
@@ -28,6 +28,8 @@ pub type Section {
 }
   claim are_placed(@placed) and fit(@placed, @sieve.row_count) and @tree_count == @placed.size
   claim are_starts(@starts, @placed) and @sieve.stands_for(@placed)
+  claim every ballot in @ballots { ballot.is_for(@placed, @sieve.row_count) }
+  claim are_candidates(listed_on(@ballots) + [@last_grade], @placed)
 
 pub spec fn Section.trees(self) -> List<Tree> { @placed.map(placed => placed.tree) }
 
@@ -36,7 +38,11 @@ pub spec fn trees_of(sections: [Section]) -> List<Tree> {
 }
 
 // `leaves[r][g]` has the bits in row r that vote for `grades[g]`. A spare place has none.
-type Ballot { grades: [Size; ballot_size], leaves: List<[Row; ballot_size]> }
+type Ballot {
+  listed: ProofOnly<List<Size>>,  // The grades, without the spare places.
+  grades: [Size; ballot_size],
+  leaves: List<[Row; ballot_size]>,
+}
 
 // Fills one section after another, by putting each tree in the lane that has the most room.
 pub fn lay_out(forest: [Tree], grade_count: Size) -> List<Section> {
@@ -73,20 +79,29 @@ fn Section.new(placed: [PlacedTree]) -> Section {
   claim identical(result.placed, placed)
 
   var starts = blank_rows, row_count: Size = 0
-  var voters = Map<Size, Rows>()
   for done, PlacedTree { place, outline, .. } in placed {
     invariant are_starts(starts, placed[..done]) and fit(placed[..done], row_count)
 
     mark(edit starts, place, 1)
     row_count = max(row_count, (place.start + outline.grades.size).ceil_div(word_bits))
-    for bit, grade in outline.grades {
-      mark(edit voters.get_or_insert_by(grade, () => blank_rows), place, u32(1) << bit)
-    }
   }
 
+  voters = voters_by_grade(placed)
   var grades = voters.keys()
+  prove are_candidates(grades, placed)
+  spec candidates = grades
   last_grade = grades.pop() else panic("a section has a tree")
-  ballots = grades.chunks(ballot_size).map(few => Ballot.new(few, voters, row_count))
+  var ballots = List<Ballot>(), first: Size = 0
+  while first < grades.size {
+    invariant first <= grades.size and listed_on(ballots) == grades[..first]
+    invariant every ballot in ballots { ballot.is_for(placed, row_count) }
+
+    end = min(first + ballot_size, grades.size)
+    ballots.push(Ballot.new(grades[first..end], voters, row_count))
+    first = end
+  }
+
+  prove listed_on(ballots) + [last_grade] == candidates
   Section {
     placed: proof_only(placed),
     starts,
@@ -97,15 +112,54 @@ fn Section.new(placed: [PlacedTree]) -> Section {
   }
 }
 
+// Returns the bits that vote for each grade.
+fn voters_by_grade(placed: [PlacedTree]) -> Map<Size, Rows> {
+  proved require are_placed(placed)
+  claim are_voters(result, placed)
+
+  var voters = Map<Size, Rows>()
+  for done, tree in placed {
+    invariant are_voters(voters, placed[..done])
+
+    spec before = voters
+    for bit, grade in tree.outline.grades {
+      invariant adds_voters(before, voters, tree, bit)
+
+      mark(edit voters.get_or_insert_by(grade, () => blank_rows), tree.place, u32(1) << bit)
+    }
+  }
+
+  voters
+}
+
 fn Ballot.new(grades: [Size], voters: Map<Size, Rows>, row_count: Size) -> Ballot {
+  require grades.size <= ballot_size
+  claim result.listed == grades and result.has_voters(voters, grades.size, row_count)
+
   var ballot = Ballot {
+    listed: proof_only(grades),
     grades: [0; ballot_size],
     leaves: List.filled(row_count, [blank_row; ballot_size]),
   }
 
   for g, grade in grades {
+    invariant ballot.listed == grades and ballot.has_voters(voters, g, row_count)
+
     ballot.grades[g] = grade
-    for r in 0..row_count { ballot.leaves[r][g] = voters[grade][r] }
+    spec before = ballot
+    for r in 0..row_count {
+      invariant ballot.listed == grades
+        and ballot.grades == before.grades
+        and ballot.leaves.size == row_count
+      invariant every q in 0..row_count {
+        every h in 0..ballot_size {
+          ballot.leaves[q][h]
+            == if h == g and q < r { voters[grade][q] } else { before.leaves[q][h] }
+        }
+      }
+
+      ballot.leaves[r][g] = voters[grade][r]
+    }
   }
 
   ballot
@@ -114,24 +168,52 @@ fn Ballot.new(grades: [Size], voters: Map<Size, Rows>, row_count: Size) -> Ballo
 // Returns how many trees vote for each grade.
 pub simd fn tally(sections: [Section], grade_count: Size, apple: [F32]) -> List<Int> {
   claim result.size == grade_count
+  claim every grade, count in result { count == walk.votes_for(trees_of(sections), apple, grade) }
 
   var votes = List.filled(grade_count, 0)
-  for section in sections {
-    masks = section.selected(apple)
-    var left: Int = section.tree_count
-    for ballot in section.ballots {
-      counts = ballot.count(masks)
-      for g in 0..ballot_size {
-        count = Int(u16.wrap(counts >> (g * count_bits)))
-        votes[ballot.grades[g]] += count
-        left -= count
-      }
+  for done, section in sections {
+    invariant votes.size == grade_count
+    invariant every grade, count in votes {
+      count == walk.votes_for(trees_of(sections[..done]), apple, grade)
     }
 
-    votes[section.last_grade] += left
+    section.add_votes(apple, edit votes)
   }
 
   votes
+}
+
+inline fn Section.add_votes(self, apple: [F32], edit votes: [Int]) {
+  claim every grade, count in votes {
+    count == (old votes)[grade] + walk.votes_for(@trees(), apple, grade)
+  }
+
+  selected = @selected(apple)
+  var left: Int = @tree_count
+  for b, ballot in @ballots {
+    invariant are_counted(old votes, votes, left, listed_on(@ballots[..b]), @trees(), apple)
+
+    counts = ballot.count(selected)
+    for g in 0..ballot_size {
+      spec counted = listed_on(@ballots[..b]) + ballot.listed.first_items(g)
+
+      invariant are_counted(old votes, votes, left, counted, @trees(), apple)
+
+      proof ballot_counts_votes(self, ballot, selected, apple, g)
+      proof if g < ballot.listed.size {
+        grade_is_new(self, b, g)
+        one_more_grade(@trees(), apple, counted, ballot.listed[g])
+        prove ballot.listed.first_items(g + 1) == ballot.listed.first_items(g) + [ballot.listed[g]]
+      }
+
+      count = Int(u16.wrap(counts >> (g * count_bits)))
+      votes[ballot.grades[g]] += count
+      left -= count
+    }
+  }
+
+  proof last_grade_gets_the_rest(self, apple)
+  votes[@last_grade] += left
 }
 
 // Returns one bit for each tree, which is the leftmost survivor in its mask.
@@ -147,15 +229,36 @@ inline fn Section.selected(self, apple: [F32]) -> Rows {
 
 // Returns the four counts in one word. A section has too few bits for any to outgrow its quarter.
 inline fn Ballot.count(self, selected: Rows) -> u64 {
+  claim every g in 0..ballot_size { quarter(result, g) == @ones(selected, g, lanes) }
+
   var counts = [[u64(0); lanes]; ballot_size]
   for r in 0..max_rows {
+    invariant r <= @leaves.size and @has_counted(selected, counts, r, 0, 0)
+
     if r >= @leaves.size { break }
     for g in 0..ballot_size {
+      invariant @has_counted(selected, counts, r, g, 0)
+
       for k in 0..lanes {
+        invariant @has_counted(selected, counts, r, g, k)
+
         counts[g][k] += u64((selected[r][k] & @leaves[r][g][k]).count_ones())
       }
     }
   }
+
+  prove @has_counted(selected, counts, min(max_rows, @leaves.size), 0, 0)
+  proof lanes_add_up(self, selected, counts)
+  add_lanes(counts)
+}
+
+// Adds up the lanes of each of the four counts.
+inline fn add_lanes(counts: [Row; ballot_size]) -> u64 {
+  proved require every g in 0..ballot_size {
+    every k in 0..lanes { counts[g][k] <= lane_bits }
+  }
+
+  claim every g in 0..ballot_size { quarter(result, g) == total(counts[g]) }
 
   var packed = [u64(0); lanes], halves = [u64(0); 4]
   for g in 0..ballot_size {
@@ -164,5 +267,13 @@ inline fn Ballot.count(self, selected: Rows) -> u64 {
 
   // A plain loop over the lanes would add them one at a time, to check each sum.
   for k in 0..4 { halves[k] = packed[k] + packed[k + 4] }
-  (halves[0] + halves[2]) + (halves[1] + halves[3])
+  sum = (halves[0] + halves[2]) + (halves[1] + halves[3])
+  proof quarters_stay_apart(
+    sum,
+    total(counts[0]),
+    total(counts[1]),
+    total(counts[2]),
+    total(counts[3]),
+  )
+  sum
 }

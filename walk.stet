@@ -49,3 +49,8 @@ pub spec fn vote(tree: Tree, apple: [F32]) -> Size {
     }
   }
 }
+
+// How many of the trees vote for this grade.
+pub spec fn votes_for(forest: [Tree], apple: [F32], grade: Int) -> Int {
+  forest.count(tree => vote(tree, apple) == grade)
+}
