@@ -93,8 +93,19 @@ pub fn Model.grade(self, apple: [F32]) -> Verdict fails WrongCount {
     @is_tally(result.votes, apple) and result.follows_its_votes()
   }
 
+  // No vote is lost or made up, and no apple is given a grade that no tree chose.
+  claim if succeeds {
+    result.votes.sum() == @tree_count and every count in result.votes { count >= 0 }
+  }
+
+  claim if succeeds {
+    any tree in @trees { walk.vote(tree, apple) == result.grade }
+  }
+
   @check_count(apple)
-  @verdict(apple)
+  verdict = @verdict(apple)
+  proof walk.votes_add_up(verdict.votes, @trees, apple, @measurements.size)
+  verdict
 }
 
 // Returns each apple's verdict, in order. They're the ones that `grade` gives, but come faster,
@@ -163,6 +174,22 @@ fn Model.verdict(self, apple: [F32]) -> Verdict {
 pub spec fn Model.is_tally(self, votes: [Int], apple: [F32]) -> Bool {
   votes.size == @grades.size
     and every grade, count in votes { count == walk.votes_for(@trees, apple, grade) }
+}
+
+// `grade` counts the votes of the very leaves that `leaves` returns, though they share no code.
+pub proof fn votes_come_from_leaves(model: Model, apple: [F32]) {
+  claim if model.grade(apple) returns verdict and model.leaves(apple) returns leaves {
+    every grade, count in verdict.votes {
+      count == range_list(0, leaves.size)
+        .count(at => walk.leaf_grades(model.trees[at])[leaves[at]] == grade)
+    }
+  }
+
+  prove every tree in model.trees {
+    walk.vote(tree, apple) == walk.leaf_grades(tree)[walk.leaf(tree, apple)]
+  } by {
+    walk.vote_is_its_leafs(tree, apple)
+  }
 }
 
 // No grade has more votes than the one that's given, and every worse grade has fewer.

@@ -54,3 +54,43 @@ pub spec fn vote(tree: Tree, apple: [F32]) -> Size {
 pub spec fn votes_for(forest: [Tree], apple: [F32], grade: Int) -> Int {
   forest.count(tree => vote(tree, apple) == grade)
 }
+
+// What each of a tree's leaves votes for, from the left.
+pub spec fn leaf_grades(tree: Tree) -> List<Size> {
+  claim result.size == leaf_count(tree)
+
+  match tree {
+    :vote(grade) => [grade]
+    :split(_, left, right) => leaf_grades(left) + leaf_grades(right)
+  }
+}
+
+pub proof fn vote_is_its_leafs(tree: Tree, apple: [F32]) {
+  claim vote(tree, apple) == leaf_grades(tree)[leaf(tree, apple)]
+}
+
+proof fn vote_is_a_grade(tree: Tree, apple: [F32], levels: Int, measurements: Int, grades: Int) {
+  require is_sound(tree, levels, measurements, grades)
+  claim vote(tree, apple) < grades
+}
+
+// A tally of sound trees has one vote from each.
+pub proof fn votes_add_up(votes: [Int], forest: [Tree], apple: [F32], measurements: Int) {
+  require every tree in forest { is_sound(tree, trees.max_depth, measurements, votes.size) }
+  require every grade, count in votes { count == votes_for(forest, apple, grade) }
+  claim votes.sum() == forest.size
+
+  prove every tree in forest { vote(tree, apple) < votes.size } by {
+    vote_is_a_grade(tree, apple, trees.max_depth, measurements, votes.size)
+  }
+
+  first_grades_add_up(votes, forest, apple)
+}
+
+proof fn first_grades_add_up(votes: [Int], forest: [Tree], apple: [F32]) {
+  require every grade, count in votes { count == votes_for(forest, apple, grade) }
+  claim votes.sum() == forest.count(tree => vote(tree, apple) < votes.size)
+  decreases votes.size
+
+  if votes.size > 0 { first_grades_add_up(votes[..votes.size - 1], forest, apple) }
+}
