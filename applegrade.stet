@@ -53,6 +53,10 @@ pub type Model {
 } where grades.size > 0 and tree_count > 0
   claim @measurements.size > 0 and @trees.size == @tree_count
   claim every tree in @trees { is_sound(tree, max_depth, @measurements.size, @grades.size) }
+  claim every tree in @trees {
+    walk.measurements_needed(tree) <= @measurements.size
+      and walk.grades_needed(tree) <= @grades.size
+  }
   claim identical(@blocks.flat_map(block => block.trees), @trees)
   claim identical(sections.trees_of(@sections), @trees)
 
@@ -68,7 +72,12 @@ pub fn Model.load(text: Str) -> Model fails ModelError {
   }
 
   forest = reader.read_forest(text)
-  prove every tree in forest.trees { walk.leaf_count(tree) <= 32 } by {
+  prove every tree in forest.trees {
+    walk.leaf_count(tree) <= 32
+      and walk.measurements_needed(tree) <= forest.measurements.size
+      and walk.grades_needed(tree) <= forest.grades.size
+  } by {
+    walk.sound_tree_has_enough(tree, max_depth, forest.measurements.size, forest.grades.size)
     walk.depth_limits_leaves(tree, max_depth, forest.measurements.size, forest.grades.size)
   }
 
@@ -84,6 +93,7 @@ pub fn Model.load(text: Str) -> Model fails ModelError {
 
 // Returns the grade that the most trees vote for, or the worst of those that are tied.
 pub fn Model.grade(self, apple: [F32]) -> Verdict fails WrongCount {
+  claim never panics
   claim fails == (apple.size != @measurements.size)
   claim if fails count {
     count.needed == @measurements.size and count.given == apple.size
@@ -112,6 +122,7 @@ pub fn Model.grade(self, apple: [F32]) -> Verdict fails WrongCount {
 // since idle cores share the work. If an apple has the wrong number of measurements, this fails
 // with the first such, and grades none.
 pub fn Model.grade_batch(self, apples: [List<F32>]) -> List<Verdict> fails BadApple {
+  claim never panics
   claim fails == apples.any(apple => apple.size != @measurements.size)
   claim if succeeds { result.size == apples.size }
 
@@ -145,6 +156,7 @@ pub fn Model.grade_batch(self, apples: [List<F32>]) -> List<Verdict> fails BadAp
 // Returns the leaf that each tree selects. A tree's leaves are counted from 0, in the order of its
 // `vote` lines.
 pub fn Model.leaves(self, apple: [F32]) -> List<Int> fails WrongCount {
+  claim never panics
   claim fails == (apple.size != @measurements.size)
   claim if fails count {
     count.needed == @measurements.size and count.given == apple.size
@@ -164,6 +176,7 @@ fn Model.check_count(self, apple: [F32]) fails WrongCount {
 }
 
 fn Model.verdict(self, apple: [F32]) -> Verdict {
+  proved require apple.size == @measurements.size
   claim @is_tally(result.votes, apple) and result.follows_its_votes()
 
   votes = sections.tally(@sections, @grades.size, apple)

@@ -37,6 +37,10 @@ pub type Block {
   claim @trees.size == @tree_count
   claim every tree in @trees { walk.leaf_count(tree) <= 32 }
   claim stand_for(@comparisons, @detours, @trees)
+  claim every comparison in @comparisons {
+    walk.need_measurement(@trees, comparison.page * page_size)
+  }
+  claim every detour in @detours { walk.need_measurement(@trees, detour.page * page_size) }
 
 // Up to one split from each tree, all on measurements of the same page. Where the measurement in a
 // lane's slot is above its threshold, the lane loses the leaves in `clears`. A lane with no split
@@ -79,6 +83,7 @@ fn Block.new(forest: [Tree]) -> Block {
     invariant are_by_page(comparisons) and are_by_measurement(detours)
     invariant are_free_from(comparisons, lane, SpecMap<Size, Int>())
     invariant have_splits(comparisons, detours, forest[..lane], [])
+    invariant are_needed(comparisons, detours, forest)
 
     var outline = Outline {}
     outline.add(tree)
@@ -90,6 +95,7 @@ fn Block.new(forest: [Tree]) -> Block {
       invariant are_by_page(comparisons) and are_by_measurement(detours)
       invariant are_free_from(comparisons, lane, SpecMap.of(used))
       invariant have_splits(comparisons, detours, forest[..lane], outline.splits[..done])
+      invariant are_needed(comparisons, detours, forest)
 
       (page, _) = locate(question.measurement)
       at = used.get(page) else 0
@@ -122,6 +128,7 @@ fn add_comparison(
 
   proved require are_by_page(comparisons) and is_free(comparisons, own_page, at, lane)
   claim are_by_page(comparisons) and takes_only(old comparisons, comparisons, own_page, at, lane)
+  claim every page, _ in comparisons { page == own_page or (old comparisons).has(page) }
   claim adds_comparison(old comparisons, comparisons, lane, question, clears)
 
   (page, slot) = locate(question.measurement)
@@ -136,6 +143,7 @@ fn add_comparison(
 
 fn add_detour(edit detours: Map<Size, Detour>, lane: Lane, measurement: Size, clears: u32) {
   proved require are_by_measurement(detours)
+  claim every key, _ in detours { key == measurement or (old detours).has(key) }
   claim are_by_measurement(detours) and adds_detour(old detours, detours, lane, measurement, clears)
 
   (page, slot) = locate(measurement)
@@ -147,6 +155,14 @@ type Outline { splits: List<(Question, u32)> = [], leaf_count: Size = 0 }
 
 fn Outline.add(edit self, tree: Tree) {
   claim @leaf_count == old @leaf_count + walk.leaf_count(tree)
+  claim @splits.size >= old @splits.size and every at, split in @splits {
+    if at < old @splits.size {
+      identical(split, (old @splits)[at])
+    } else {
+      split.0.measurement < walk.measurements_needed(tree)
+    }
+  }
+
   claim every apple: List<F32> {
     every leaf in 0..32 {
       is_cleared(@splits, apple, leaf)
@@ -174,6 +190,7 @@ fn leaves_between(first: Size, end: Size) -> u32 {
 }
 
 inline fn Block.survivors(self, pages: [Page], has_missing: Bool, _apple: [F32]) -> Masks {
+  proved require every tree in @trees { walk.measurements_needed(tree) <= pages.size * page_size }
   proved require holds_apple(pages, _apple) and has_missing == _apple.any(value => value.is_nan())
   claim every lane in 0..@tree_count {
     result[lane].trailing_zeros() == walk.leaf(@trees[lane], _apple)
@@ -226,6 +243,10 @@ inline fn Block.survivors(self, pages: [Page], has_missing: Bool, _apple: [F32])
 
 // Returns the leaf that each tree selects, counted from the left.
 pub simd fn leaves(blocks: [Block], apple: [F32]) -> List<Int> {
+  proved require every block in blocks {
+    every tree in block.trees { walk.measurements_needed(tree) <= apple.size }
+  }
+
   claim result == blocks.flat_map(block => block.trees).map(tree => walk.leaf(tree, apple))
 
   var pages = List.filled(apple.size.ceil_div(page_size), [F32(0); page_size])

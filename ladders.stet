@@ -120,6 +120,7 @@ pub fn Ladders.add(edit self, measurement: Size, thresholds: [F32]) {
 // Returns the step that an apple reaches on one of the ladders.
 pub inline fn Ladders.climb(self, which: Size, apple: [F32]) -> Int {
   require which < @ladders.size
+  proved require @listings()[which].measurement < apple.size
   claim result == @listings()[which].step(apple)
 
   ladder = @ladders[which]

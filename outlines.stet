@@ -53,7 +53,15 @@ pub spec fn Outline.votes_as(self, tree: Tree, apple: [F32]) -> Bool {
   @grades.get(@survivor(apple, 0)) == walk.vote(tree, apple)
 }
 
+// From these positions on, its splits and bits name no measurement or grade beyond the tree's.
+pub spec fn Outline.stays_within(self, tree: Tree, first_split: Int, first_bit: Int) -> Bool {
+  (every at, split in @splits {
+    at < first_split or split.question.measurement < walk.measurements_needed(tree)
+  }) and every bit, grade in @grades { bit < first_bit or grade < walk.grades_needed(tree) }
+}
+
 pub fn Outline.new(tree: Tree) -> Outline {
+  claim result.stays_within(tree, 0, 0)
   claim result.is_bounded() and result.grades.size > 0
   claim every apple: List<F32> { result.votes_as(tree, apple) }
 
@@ -71,6 +79,7 @@ fn Outline.add(edit self, branch: Tree, inherited: Size?) -> u32 {
   proved require @is_bounded()
   claim @is_bounded() and @extends(old self) and is_range(result, start, @grades.size)
   claim every apple: List<F32> { @decides(start, branch, inherited, apple) }
+  claim @stays_within(branch, old @splits.size, start)
 
   choices = cheapest_grades(branch)
   grade = if inherited is some(outer) and choices.has(outer) { outer } else { choices[0] }
@@ -112,6 +121,8 @@ fn Outline.add(edit self, branch: Tree, inherited: Size?) -> u32 {
 // Returns the grades that leave a branch needing the fewest bits, if it inherits one of them. This
 // is Fitch's parsimony algorithm.
 fn cheapest_grades(branch: Tree) -> List<Size> {
+  claim result.size > 0 and every grade in result { grade < walk.grades_needed(branch) }
+
   match branch {
     :vote(grade) => [grade]
     :split(_, first, second) => {

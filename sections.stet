@@ -28,10 +28,20 @@ pub type Section {
 }
   claim are_placed(@placed) and fit(@placed, @sieve.row_count) and @tree_count == @placed.size
   claim are_starts(@starts, @placed) and @sieve.stands_for(@placed)
+  claim @sieve.is_tidy()
+  claim every measurement: Size {
+    if @sieve.asks(measurement) { sieves.any_tree_asks(@placed, measurement) }
+  }
   claim every ballot in @ballots { ballot.is_for(@placed, @sieve.row_count) }
   claim are_candidates(listed_on(@ballots) + [@last_grade], @placed)
 
 pub spec fn Section.trees(self) -> List<Tree> { @placed.map(placed => placed.tree) }
+
+pub spec fn Section.can_grade(self, measurements: Int, grades: Int) -> Bool {
+  every tree in @trees() {
+    walk.measurements_needed(tree) <= measurements and walk.grades_needed(tree) <= grades
+  }
+}
 
 pub spec fn trees_of(sections: [Section]) -> List<Tree> {
   sections.flat_map(section => section.trees())
@@ -124,6 +134,7 @@ fn voters_by_grade(placed: [PlacedTree]) -> Map<Size, Rows> {
     spec before = voters
     for bit, grade in tree.outline.grades {
       invariant adds_voters(before, voters, tree, bit)
+      invariant every known, _ in voters { before.has(known) or tree.outline.grades.has(known) }
 
       mark(edit voters.get_or_insert_by(grade, () => blank_rows), tree.place, u32(1) << bit)
     }
@@ -134,6 +145,7 @@ fn voters_by_grade(placed: [PlacedTree]) -> Map<Size, Rows> {
 
 fn Ballot.new(grades: [Size], voters: Map<Size, Rows>, row_count: Size) -> Ballot {
   require grades.size <= ballot_size
+  claim every g in grades.size..ballot_size { result.grades[g] == 0 }
   claim result.listed == grades and result.has_voters(voters, grades.size, row_count)
 
   var ballot = Ballot {
@@ -144,6 +156,7 @@ fn Ballot.new(grades: [Size], voters: Map<Size, Rows>, row_count: Size) -> Ballo
 
   for g, grade in grades {
     invariant ballot.listed == grades and ballot.has_voters(voters, g, row_count)
+    invariant every spare in g..ballot_size { ballot.grades[spare] == 0 }
 
     ballot.grades[g] = grade
     spec before = ballot
@@ -167,6 +180,8 @@ fn Ballot.new(grades: [Size], voters: Map<Size, Rows>, row_count: Size) -> Ballo
 
 // Returns how many trees vote for each grade.
 pub simd fn tally(sections: [Section], grade_count: Size, apple: [F32]) -> List<Int> {
+  proved require every section in sections { section.can_grade(apple.size, grade_count) }
+  proved require trees_of(sections).size <= 1 << 56
   claim result.size == grade_count
   claim every grade, count in result { count == walk.votes_for(trees_of(sections), apple, grade) }
 
@@ -177,6 +192,7 @@ pub simd fn tally(sections: [Section], grade_count: Size, apple: [F32]) -> List<
       count == walk.votes_for(trees_of(sections[..done]), apple, grade)
     }
 
+    prove identical(trees_of(sections), trees_of(sections[..done]) + trees_of(sections[done..]))
     section.add_votes(apple, edit votes)
   }
 
@@ -184,10 +200,13 @@ pub simd fn tally(sections: [Section], grade_count: Size, apple: [F32]) -> List<
 }
 
 inline fn Section.add_votes(self, apple: [F32], edit votes: [Int]) {
+  proved require @can_grade(apple.size, votes.size)
+    and every count in votes { 0 <= count <= 1 << 56 }
   claim every grade, count in votes {
     count == (old votes)[grade] + walk.votes_for(@trees(), apple, grade)
   }
 
+  proof grades_have_counts(self, apple.size, votes.size)
   selected = @selected(apple)
   var left: Int = @tree_count
   for b, ballot in @ballots {
@@ -218,6 +237,7 @@ inline fn Section.add_votes(self, apple: [F32], edit votes: [Int]) {
 
 // Returns one bit for each tree, which is the leftmost survivor in its mask.
 inline fn Section.selected(self, apple: [F32]) -> Rows {
+  proved require every tree in @trees() { walk.measurements_needed(tree) <= apple.size }
   claim are_selected(result, @sieve.row_count, @placed, apple)
 
   var masks = @sieve.ruled_out(apple)

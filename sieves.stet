@@ -45,6 +45,16 @@ pub spec fn any_tree_clears(placed: [PlacedTree], apple: [F32], cell: Cell) -> B
   any tree in placed { tree.clears(apple, cell) }
 }
 
+pub spec fn any_tree_asks(placed: [PlacedTree], measurement: Int) -> Bool {
+  any tree in placed {
+    any split in tree.outline.splits { split.question.measurement == measurement }
+  }
+}
+
+pub spec fn Sieve.asks(self, measurement: Int) -> Bool {
+  any ladder in @ladders.listings() { ladder.measurement == measurement }
+}
+
 // The sieve clears just what these trees' splits do, in the rows that it uses.
 pub spec fn Sieve.stands_for(self, placed: [PlacedTree]) -> Bool {
   every apple: List<F32> {
@@ -55,13 +65,20 @@ pub spec fn Sieve.stands_for(self, placed: [PlacedTree]) -> Bool {
 }
 
 pub fn Sieve.new(placed: [PlacedTree], row_count: Size) -> Sieve {
-  claim result.row_count == row_count and result.stands_for(placed)
+  claim result.row_count == row_count and result.stands_for(placed) and result.is_tidy()
+  claim every measurement: Size {
+    if result.asks(measurement) { any_tree_asks(placed, measurement) }
+  }
 
   // The lists keep their spare room, which is never touched. Trimming them raises the peak.
   var sieve = Sieve { row_count }
   asking = by_measurement(placed)
   for measurement, splits in asking {
     invariant sieve.is_tidy() and sieve.row_count == row_count
+    invariant every asked: Size {
+      if sieve.asks(asked) { asking.has(asked) }
+    }
+
     invariant every apple: List<F32> {
       every cell: Cell {
         cell.row >= row_count
@@ -78,13 +95,16 @@ pub fn Sieve.new(placed: [PlacedTree], row_count: Size) -> Sieve {
 
 fn by_measurement(placed: [PlacedTree]) -> Map<Size, List<PlacedSplit>> {
   claim are_filed(result) and have_splits(result, placed, [])
+  claim every measurement, _ in result { any_tree_asks(placed, measurement) }
 
   var asking = Map<Size, List<PlacedSplit>>()
   for done, PlacedTree { place, outline, .. } in placed {
     invariant are_filed(asking) and have_splits(asking, placed[..done], [])
+    invariant every measurement, _ in asking { any_tree_asks(placed, measurement) }
 
     for filed, split in outline.splits {
       invariant are_filed(asking)
+      invariant every measurement, _ in asking { any_tree_asks(placed, measurement) }
       invariant have_splits(
         asking,
         placed[..done],
@@ -101,6 +121,10 @@ fn by_measurement(placed: [PlacedTree]) -> Map<Size, List<PlacedSplit>> {
 fn file(edit asking: Map<Size, List<PlacedSplit>>, take placed: PlacedSplit) {
   proved require are_filed(asking)
   claim are_filed(asking)
+  claim every key, _ in asking {
+    key == placed.split.question.measurement or (old asking).has(key)
+  }
+
   claim every apple: List<F32> {
     every cell: Cell {
       any_filed_clears(asking, apple, cell)
@@ -113,7 +137,7 @@ fn file(edit asking: Map<Size, List<PlacedSplit>>, take placed: PlacedSplit) {
 
 fn Sieve.add_ladders(edit self, measurement: Size, take splits: List<PlacedSplit>) {
   proved require @is_tidy() and all_ask(splits, measurement)
-  claim @is_tidy() and @adds(old self, [splits])
+  claim @is_tidy() and @adds(old self, measurement, [splits])
 
   splits.sort_by(placed => -placed.split.question.threshold)
   prove are_in_order(splits) and all_ask(splits, measurement)
@@ -129,7 +153,7 @@ fn Sieve.add_ladders(edit self, measurement: Size, take splits: List<PlacedSplit
 
   var first: Size = 0
   while first < levels.size {
-    invariant first <= levels.size and @is_tidy() and @adds(old self, levels[..first])
+    invariant first <= levels.size and @is_tidy() and @adds(old self, measurement, levels[..first])
 
     end = min(first + ladders.max_thresholds, levels.size)
     @add_ladder(measurement, levels[first..end])
@@ -141,7 +165,7 @@ fn Sieve.add_ladders(edit self, measurement: Size, take splits: List<PlacedSplit
 // at the levels that it's at or below, and right at the rest.
 fn Sieve.add_ladder(edit self, measurement: Size, levels: [[PlacedSplit]]) {
   proved require @is_tidy() and are_levels(levels, measurement)
-  claim @is_tidy() and @adds(old self, levels)
+  claim @is_tidy() and @adds(old self, measurement, levels)
 
   var if_missing = blank_rows, asked = blank_rows
   for n, level in levels {
@@ -295,6 +319,10 @@ inline fn add_row(edit row: Row, added: Row) {
 // The loops over rows have a fixed count and stop early, which keeps the masks in registers. Their
 // zeros are written out, since a named constant is loaded from memory.
 pub inline fn Sieve.ruled_out(self, apple: [F32]) -> Rows {
+  proved require @is_tidy() and every measurement: Size {
+    if @asks(measurement) { measurement < apple.size }
+  }
+
   claim every cell: Cell {
     cell.row >= @row_count or has(result, cell) == @rules_out(apple, cell)
   }
@@ -327,6 +355,7 @@ pub inline fn Sieve.ruled_out(self, apple: [F32]) -> Rows {
 }
 
 inline fn Sieve.follow(self, step: Int, edit masks: Rows) {
+  proved require @has_routes() and 0 <= step < @routes.size
   claim every cell: Cell {
     cell.row >= @row_count or has(masks, cell) == (has(old masks, cell) or @step_clears(step, cell))
   }

@@ -94,3 +94,27 @@ proof fn first_grades_add_up(votes: [Int], forest: [Tree], apple: [F32]) {
 
   if votes.size > 0 { first_grades_add_up(votes[..votes.size - 1], forest, apple) }
 }
+
+// How many measurements an apple needs, for every split to find its own.
+pub spec fn measurements_needed(tree: Tree) -> Int {
+  :split(question, left, right) = tree else return 0
+  max(question.measurement + 1, max(measurements_needed(left), measurements_needed(right)))
+}
+
+// How many grades a tally needs, for every leaf to find its own.
+pub spec fn grades_needed(tree: Tree) -> Int {
+  match tree {
+    :vote(grade) => grade + 1
+    :split(_, left, right) => max(grades_needed(left), grades_needed(right))
+  }
+}
+
+// One of the trees asks about this measurement, or a later one.
+pub spec fn need_measurement(forest: [Tree], measurement: Int) -> Bool {
+  any tree in forest { measurement < measurements_needed(tree) }
+}
+
+pub proof fn sound_tree_has_enough(tree: Tree, levels: Int, measurements: Int, grades: Int) {
+  require is_sound(tree, levels, measurements, grades), measurements >= 0
+  claim measurements_needed(tree) <= measurements and grades_needed(tree) <= grades
+}

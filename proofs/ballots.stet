@@ -16,6 +16,10 @@ spec fn is_voter(placed: [PlacedTree], grade: Int, cell: Cell) -> Bool {
   any tree in placed { tree_votes(tree, 32, grade, cell) }
 }
 
+spec fn is_candidate(placed: [PlacedTree], grade: Size) -> Bool {
+  any tree in placed { tree.outline.grades.has(grade) }
+}
+
 spec fn is_marked(voters: Map<Size, Rows>, grade: Int, cell: Cell) -> Bool {
   voters.get(grade) is some(bits) and has(bits, cell)
 }
@@ -29,6 +33,7 @@ spec fn are_voters(voters: Map<Size, Rows>, placed: [PlacedTree]) -> Bool {
     and every tree in placed {
       every grade in tree.outline.grades { voters.has(grade) }
     }
+    and every grade, _ in voters { is_candidate(placed, grade) }
 }
 
 // `after` also has the tree's first `bits` bits.
@@ -51,7 +56,7 @@ spec fn adds_voters(
 spec fn Ballot.is_for(self, placed: [PlacedTree], row_count: Int) -> Bool {
   @leaves.size == row_count
     and @listed.size <= ballot_size
-    and (every g in 0..@listed.size { @grades[g] == @listed[g] })
+    and (every g in 0..ballot_size { @grades[g] == (@listed.get(g) else 0) })
     and every g in 0..ballot_size {
       every cell: Cell {
         cell.row >= row_count
@@ -85,6 +90,7 @@ spec fn are_candidates(grades: [Size], placed: [PlacedTree]) -> Bool {
     and every tree in placed {
       every grade in tree.outline.grades { grades.has(grade) }
     }
+    and every grade in grades { is_candidate(placed, grade) }
 }
 
 // Counting bits.
@@ -414,4 +420,21 @@ proof fn grade_is_new(section: Section, b: Int, g: Int) {
   at = listed_on(section.ballots[..b]).size + g
   prove all[at] == section.ballots[b].listed[g]
     and all[..at] == listed_on(section.ballots[..b]) + section.ballots[b].listed[..g]
+}
+
+proof fn grades_have_counts(section: Section, measurements: Int, grades: Int) {
+  require section.can_grade(measurements, grades)
+  claim section.last_grade < grades
+  claim every ballot in section.ballots {
+    every grade in ballot.grades { grade < grades }
+  }
+
+  prove every tree in section.placed {
+    every grade in tree.outline.grades { grade < grades }
+  }
+
+  prove every grade in listed_on(section.ballots) + [section.last_grade] { grade < grades }
+  prove every ballot in section.ballots {
+    every grade in ballot.listed { grade < grades }
+  }
 }

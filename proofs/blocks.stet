@@ -246,3 +246,12 @@ proof fn leftmost_is_reached(block: Block, lane: Lane, mask: u32, apple: [F32]) 
 
   first_clear_bit(mask, walk.leaf(block.trees[lane], apple))
 }
+
+spec fn are_needed(
+  comparisons: Map<Size, List<Comparison>>,
+  detours: Map<Size, Detour>,
+  forest: [Tree],
+) -> Bool {
+  (every page, _ in comparisons { walk.need_measurement(forest, page * page_size) })
+    and every measurement, _ in detours { walk.need_measurement(forest, measurement) }
+}

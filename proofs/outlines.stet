@@ -20,11 +20,14 @@ spec fn Outline.decides(self, first: Int, branch: Tree, inherited: Size?, apple:
 
 // It has all of the earlier outline's bits, and clears them just as that does.
 spec fn Outline.extends(self, earlier: Outline) -> Bool {
-  earlier.grades.is_prefix_of(@grades) and every apple: List<F32> {
-    every bit in 0..earlier.grades.size {
-      is_cleared(@splits, apple, bit) == is_cleared(earlier.splits, apple, bit)
+  earlier.grades.is_prefix_of(@grades)
+    and earlier.splits.size <= @splits.size
+    and identical(@splits[..earlier.splits.size], earlier.splits)
+    and every apple: List<F32> {
+      every bit in 0..earlier.grades.size {
+        is_cleared(@splits, apple, bit) == is_cleared(earlier.splits, apple, bit)
+      }
     }
-  }
 }
 
 spec fn is_range(bits: u32, first: Int, end: Int) -> Bool {

@@ -6,7 +6,8 @@ part of sections
 spec fn end_of(tree: PlacedTree) -> Int { tree.place.start + tree.outline.grades.size }
 
 spec fn is_outlined(placed: PlacedTree) -> Bool {
-  placed.outline.is_bounded()
+  placed.outline.stays_within(placed.tree, 0, 0)
+    and placed.outline.is_bounded()
     and placed.outline.grades.size > 0
     and every apple: List<F32> { placed.outline.votes_as(placed.tree, apple) }
 }

@@ -140,7 +140,7 @@ spec fn Sieve.has_routes(self) -> Bool {
 }
 
 // Every step that an apple can reach has a route.
-spec fn Sieve.is_tidy(self) -> Bool {
+pub spec fn Sieve.is_tidy(self) -> Bool {
   @has_routes() and @routes.size <= @ladders.step_count() and every ladder in @ladders.listings() {
     0 <= ladder.first_step and ladder.first_step + ladder.thresholds.size + 2 <= @routes.size
   }
@@ -159,14 +159,18 @@ spec fn Sieve.keeps(self, earlier: Sieve) -> Bool {
 }
 
 // It rules out what the earlier sieve did, and what these splits do.
-spec fn Sieve.adds(self, earlier: Sieve, levels: [List<PlacedSplit>]) -> Bool {
-  @row_count == earlier.row_count and every apple: List<F32> {
-    every cell: Cell {
-      cell.row >= @row_count
-        or @rules_out(apple, cell)
-          == (earlier.rules_out(apple, cell) or any_level_clears(levels, apple, cell))
+spec fn Sieve.adds(self, earlier: Sieve, measurement: Int, levels: [List<PlacedSplit>]) -> Bool {
+  @row_count == earlier.row_count
+    and (every asked: Size {
+      if @asks(asked) { asked == measurement or earlier.asks(asked) }
+    })
+    and every apple: List<F32> {
+      every cell: Cell {
+        cell.row >= @row_count
+          or @rules_out(apple, cell)
+            == (earlier.rules_out(apple, cell) or any_level_clears(levels, apple, cell))
+      }
     }
-  }
 }
 
 // Adding one route.
@@ -499,7 +503,7 @@ proof fn ladder_is_added(
 
   require after.have_lefts(first_step + 1, levels, 0)
 
-  claim after.adds(before, levels)
+  claim after.adds(before, measurement, levels)
 
   prove every step in 0..before.routes.size {
     every cell: Cell {
