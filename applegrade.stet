@@ -4,6 +4,8 @@
 
 pub module
 
+must only panic explicitly
+
 import parallel
 import ./blocks { Block }
 import ./reader
@@ -62,6 +64,8 @@ pub type Model {
 
 // Reads and checks a model's text, whose format is in README.md.
 pub fn Model.load(text: Str) -> Model fails ModelError {
+  claim never panics except ["deep recursion"]
+
   // A model is refused just when the reader refuses it, and otherwise has all that was read.
   claim if reader.read_forest(text) fails error { fails refusal and refusal == error }
   claim if reader.read_forest(text) returns written {

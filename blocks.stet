@@ -96,6 +96,7 @@ fn Block.new(forest: [Tree]) -> Block {
       invariant are_free_from(comparisons, lane, SpecMap.of(used))
       invariant have_splits(comparisons, detours, forest[..lane], outline.splits[..done])
       invariant are_needed(comparisons, detours, forest)
+      invariant every page, count in used { 0 <= count <= count_on(comparisons, page) }
 
       (page, _) = locate(question.measurement)
       at = used.get(page) else 0
@@ -126,6 +127,11 @@ fn add_comparison(
 ) {
   spec own_page = question.measurement / page_size
 
+  proved require at <= count_on(comparisons, own_page)
+  claim at < count_on(comparisons, own_page) and every page: Size {
+    count_on(comparisons, page) >= count_on(old comparisons, page)
+  }
+
   proved require are_by_page(comparisons) and is_free(comparisons, own_page, at, lane)
   claim are_by_page(comparisons) and takes_only(old comparisons, comparisons, own_page, at, lane)
   claim every page, _ in comparisons { page == own_page or (old comparisons).has(page) }
@@ -154,6 +160,7 @@ fn add_detour(edit detours: Map<Size, Detour>, lane: Lane, measurement: Size, cl
 type Outline { splits: List<(Question, u32)> = [], leaf_count: Size = 0 }
 
 fn Outline.add(edit self, tree: Tree) {
+  proved require @leaf_count + walk.leaf_count(tree) <= 32
   claim @leaf_count == old @leaf_count + walk.leaf_count(tree)
   claim @splits.size >= old @splits.size and every at, split in @splits {
     if at < old @splits.size {

@@ -75,13 +75,13 @@ pub fn Ladders.step_count(self) -> Int { @rungs.size * rung_size }
 // The thresholds go from the highest to the lowest.
 pub fn Ladders.add(edit self, measurement: Size, thresholds: [F32]) {
   require thresholds.size <= max_thresholds
-  proved require go_down(thresholds)
+  proved require go_down(thresholds) and @step_count() < 1 << 32
   claim identical(
     @listings(),
     (old self).listings()
       + [Listing { measurement, thresholds, first_step: (old self).step_count() }],
   )
-  claim @step_count() >= (old self).step_count() + thresholds.size + 2
+  claim 2 <= @step_count() - (old self).step_count() - thresholds.size < 2 + rung_size
 
   var ladder = Ladder {
     pivots: [F32.nan(); pivot_count],

@@ -61,7 +61,8 @@ pub spec fn Outline.stays_within(self, tree: Tree, first_split: Int, first_bit: 
 }
 
 pub fn Outline.new(tree: Tree) -> Outline {
-  claim result.stays_within(tree, 0, 0)
+  proved require walk.leaf_count(tree) <= 32
+  claim result.stays_within(tree, 0, 0) and result.splits.size < 32
   claim result.is_bounded() and result.grades.size > 0
   claim every apple: List<F32> { result.votes_as(tree, apple) }
 
@@ -76,7 +77,9 @@ pub fn Outline.new(tree: Tree) -> Outline {
 fn Outline.add(edit self, branch: Tree, inherited: Size?) -> u32 {
   spec start = old @grades.size
 
-  proved require @is_bounded()
+  proved require @is_bounded() and start + most_bits(branch, inherited) <= 32
+  claim @grades.size <= start + most_bits(branch, inherited)
+  claim @splits.size < old @splits.size + walk.leaf_count(branch)
   claim @is_bounded() and @extends(old self) and is_range(result, start, @grades.size)
   claim every apple: List<F32> { @decides(start, branch, inherited, apple) }
   claim @stays_within(branch, old @splits.size, start)
@@ -121,6 +124,7 @@ fn Outline.add(edit self, branch: Tree, inherited: Size?) -> u32 {
 // Returns the grades that leave a branch needing the fewest bits, if it inherits one of them. This
 // is Fitch's parsimony algorithm.
 fn cheapest_grades(branch: Tree) -> List<Size> {
+  claim result == cheapest(branch)
   claim result.size > 0 and every grade in result { grade < walk.grades_needed(branch) }
 
   match branch {

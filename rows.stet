@@ -35,6 +35,13 @@ pub spec fn Place.covers(self, bits: u32, cell: Cell) -> Bool {
   cell.lane == @lane and has_bit32(bits, cell.at() - @start)
 }
 
+// These bits of the mask are all inside the rows.
+pub spec fn Place.has_room_for(self, bits: u32) -> Bool {
+  @lane < lanes and @start < max_rows * word_bits and every bit in 0..32 {
+    @start + bit < max_rows * word_bits or not has_bit32(bits, bit)
+  }
+}
+
 // A mask's lead runs from its bit 0 to its leftmost survivor.
 pub spec data Lead { lane: Int, start: Int, survivor: Int }
 
@@ -67,12 +74,17 @@ pub spec fn survives_at(leads: [Lead], lane: Int, at: Int) -> Bool {
 
 // Sets these bits of the mask that's at a place.
 pub fn mark(edit rows: Rows, place: Place, bits: u32) {
+  proved require place.has_room_for(bits)
+  claim every r in 0..max_rows {
+    0 <= r - place.start / word_bits <= 1 or rows[r] == (old rows)[r]
+  }
+
   claim every cell: Cell {
     has(rows, cell) == (has(old rows, cell) or place.covers(bits, cell))
   }
 
   (row, shift) = (place.start / word_bits, place.start % word_bits)
-  proof shifted_bits(rows[min(row, max_rows - 1)][min(place.lane, lanes - 1)], bits, shift)
+  proof shifted_bits(rows[row][place.lane], bits, shift)
   rows[row][place.lane] |= u64(bits) <<% shift
   if shift > 0 {
     overhang = u64(bits) >> (word_bits - shift)

@@ -56,6 +56,7 @@ type Ballot {
 
 // Fills one section after another, by putting each tree in the lane that has the most room.
 pub fn lay_out(forest: [Tree], grade_count: Size) -> List<Section> {
+  proved require forest.size > 0 and every tree in forest { walk.leaf_count(tree) <= 32 }
   claim identical(trees_of(result), forest)
 
   // Each ballot is checked against every row, so many grades are quicker in smaller sections.
@@ -64,6 +65,11 @@ pub fn lay_out(forest: [Tree], grade_count: Size) -> List<Section> {
   var sections = List<Section>(), placed = List<PlacedTree>(), ends = [Size(0); lanes], splits = 0
   for done, tree in forest {
     invariant identical(trees_of(sections) + placed.map(earlier => earlier.tree), forest[..done])
+    invariant if placed.is_empty() {
+      done == 0 and every end in ends { end == 0 }
+    }
+
+    invariant splits == sieves.split_count(placed) <= max_splits
     invariant are_placed(placed)
       and every earlier in placed { end_of(earlier) <= ends[earlier.place.lane] }
 
@@ -85,7 +91,7 @@ pub fn lay_out(forest: [Tree], grade_count: Size) -> List<Section> {
 }
 
 fn Section.new(placed: [PlacedTree]) -> Section {
-  proved require are_placed(placed)
+  proved require placed.size > 0 and are_placed(placed) and sieves.split_count(placed) <= max_splits
   claim identical(result.placed, placed)
 
   var starts = blank_rows, row_count: Size = 0
@@ -99,6 +105,7 @@ fn Section.new(placed: [PlacedTree]) -> Section {
   voters = voters_by_grade(placed)
   var grades = voters.keys()
   prove are_candidates(grades, placed)
+  prove grades.has(placed[0].outline.grades[0])
   spec candidates = grades
   last_grade = grades.pop() else panic("a section has a tree")
   var ballots = List<Ballot>(), first: Size = 0
@@ -145,6 +152,7 @@ fn voters_by_grade(placed: [PlacedTree]) -> Map<Size, Rows> {
 
 fn Ballot.new(grades: [Size], voters: Map<Size, Rows>, row_count: Size) -> Ballot {
   require grades.size <= ballot_size
+  proved require row_count <= max_rows and every grade in grades { voters.has(grade) }
   claim every g in grades.size..ballot_size { result.grades[g] == 0 }
   claim result.listed == grades and result.has_voters(voters, grades.size, row_count)
 

@@ -22,7 +22,7 @@ pub type Sieve {
   ladders: Ladders = Ladders.new(),
   routes: List<Route> = [],
   clears: List<Pair> = [blank_pair],
-}
+} where row_count <= max_rows
 
 // There's a route for each step, which says what it clears from each pair of rows, by an index in
 // `clears`. Neighboring steps differ in only a pair or two, and share the rest. Single rows would
@@ -34,7 +34,20 @@ const max_pairs = max_rows / 2
 const blank_pair: Pair = [blank_row; 2]
 
 pub data PlacedTree { place: Place, outline: Outline, tree: ProofOnly<Tree> }
-data PlacedSplit { place: Place, split: Split }
+
+type PlacedSplit { place: Place, split: Split }
+  claim @place.has_room_for(@split.left | @split.right)
+
+pub spec fn PlacedTree.is_inside(self) -> Bool {
+  @outline.is_bounded()
+    and @outline.grades.size > 0
+    and @place.lane < lanes
+    and @place.start + @outline.grades.size <= max_rows * rows.word_bits
+}
+
+pub spec fn split_count(placed: [PlacedTree]) -> Int {
+  placed.sum(tree => tree.outline.splits.size)
+}
 
 // One of the tree's splits clears this cell.
 pub spec fn PlacedTree.clears(self, apple: [F32], cell: Cell) -> Bool {
@@ -65,6 +78,9 @@ pub spec fn Sieve.stands_for(self, placed: [PlacedTree]) -> Bool {
 }
 
 pub fn Sieve.new(placed: [PlacedTree], row_count: Size) -> Sieve {
+  proved require row_count <= max_rows
+    and split_count(placed) <= max_splits
+    and every tree in placed { tree.is_inside() }
   claim result.row_count == row_count and result.stands_for(placed) and result.is_tidy()
   claim every measurement: Size {
     if result.asks(measurement) { any_tree_asks(placed, measurement) }
@@ -75,6 +91,7 @@ pub fn Sieve.new(placed: [PlacedTree], row_count: Size) -> Sieve {
   asking = by_measurement(placed)
   for measurement, splits in asking {
     invariant sieve.is_tidy() and sieve.row_count == row_count
+    invariant sieve.has_room_for(_rest.entry_list().sum(entry => entry.value.size))
     invariant every asked: Size {
       if sieve.asks(asked) { asking.has(asked) }
     }
@@ -94,22 +111,21 @@ pub fn Sieve.new(placed: [PlacedTree], row_count: Size) -> Sieve {
 }
 
 fn by_measurement(placed: [PlacedTree]) -> Map<Size, List<PlacedSplit>> {
-  claim are_filed(result) and have_splits(result, placed, [])
+  proved require every tree in placed { tree.is_inside() }
+  claim filed_count(result) == split_count(placed)
+  claim are_filed(result) and have_trees(result, placed)
   claim every measurement, _ in result { any_tree_asks(placed, measurement) }
 
   var asking = Map<Size, List<PlacedSplit>>()
   for done, PlacedTree { place, outline, .. } in placed {
-    invariant are_filed(asking) and have_splits(asking, placed[..done], [])
+    invariant are_filed(asking) and have_trees(asking, placed[..done])
+    invariant filed_count(asking) == split_count(placed[..done])
     invariant every measurement, _ in asking { any_tree_asks(placed, measurement) }
 
     for filed, split in outline.splits {
-      invariant are_filed(asking)
+      invariant are_filed(asking) and filed_count(asking) == split_count(placed[..done]) + filed
       invariant every measurement, _ in asking { any_tree_asks(placed, measurement) }
-      invariant have_splits(
-        asking,
-        placed[..done],
-        outline.splits[..filed].map(earlier => PlacedSplit { place, split: earlier }),
-      )
+      invariant have_splits(asking, placed[..done], place, outline.splits[..filed])
 
       file(edit asking, PlacedSplit { place, split })
     }
@@ -120,7 +136,7 @@ fn by_measurement(placed: [PlacedTree]) -> Map<Size, List<PlacedSplit>> {
 
 fn file(edit asking: Map<Size, List<PlacedSplit>>, take placed: PlacedSplit) {
   proved require are_filed(asking)
-  claim are_filed(asking)
+  claim are_filed(asking) and filed_count(asking) == filed_count(old asking) + 1
   claim every key, _ in asking {
     key == placed.split.question.measurement or (old asking).has(key)
   }
@@ -136,7 +152,8 @@ fn file(edit asking: Map<Size, List<PlacedSplit>>, take placed: PlacedSplit) {
 }
 
 fn Sieve.add_ladders(edit self, measurement: Size, take splits: List<PlacedSplit>) {
-  proved require @is_tidy() and all_ask(splits, measurement)
+  proved require @is_tidy() and all_ask(splits, measurement) and @has_room_for(splits.size)
+  claim @grew_by(old self, splits.size)
   claim @is_tidy() and @adds(old self, measurement, [splits])
 
   splits.sort_by(placed => -placed.split.question.threshold)
@@ -151,11 +168,16 @@ fn Sieve.add_ladders(edit self, measurement: Size, take splits: List<PlacedSplit
     runs_clear_the_same(splits, apple, cell)
   }
 
+  proof runs_have_every_split(splits)
   var first: Size = 0
   while first < levels.size {
     invariant first <= levels.size and @is_tidy() and @adds(old self, measurement, levels[..first])
+    invariant @grew_by(old self, size_of(levels[..first]))
 
     end = min(first + ladders.max_thresholds, levels.size)
+    prove size_of(levels[..first]) + size_of(levels[first..end])
+      == size_of(levels[..end])
+      <= splits.size
     @add_ladder(measurement, levels[first..end])
     first = end
   }
@@ -165,18 +187,23 @@ fn Sieve.add_ladders(edit self, measurement: Size, take splits: List<PlacedSplit
 // at the levels that it's at or below, and right at the rest.
 fn Sieve.add_ladder(edit self, measurement: Size, levels: [[PlacedSplit]]) {
   proved require @is_tidy() and are_levels(levels, measurement)
+  proved require 0 < levels.size <= ladders.max_thresholds and @has_room_for(size_of(levels))
+  claim @grew_by(old self, size_of(levels))
   claim @is_tidy() and @adds(old self, measurement, levels)
 
-  var if_missing = blank_rows, asked = blank_rows
+  var if_missing = blank_rows, asked = blank_rows, thresholds = List<F32>()
   for n, level in levels {
     invariant are_marked(asked, levels[..n], :both)
       and are_marked(if_missing, levels[..n], :if_missing)
+    invariant pairs_touched(asked, max_pairs) <= 2 * size_of(levels[..n])
+    invariant identical(thresholds, levels[..n].map(above => threshold_of(above[0])))
 
+    thresholds.push(level[0].split.question.threshold)
     mark_level(edit asked, level, :both)
     mark_level(edit if_missing, level, :if_missing)
   }
 
-  thresholds = levels.map(level => level[0].split.question.threshold)
+  prove levels.size <= size_of(levels)
   @routes.grow_to(@ladders.step_count(), [0; max_pairs])
   @ladders.add(measurement, thresholds)
   @add_route([0; max_pairs], asked, if_missing)
@@ -197,7 +224,10 @@ fn Sieve.add_ladder(edit self, measurement: Size, levels: [[PlacedSplit]]) {
 fn Sieve.add_rights(edit self, levels: [[PlacedSplit]], asked: Rows) {
   spec top = old @routes.size
 
-  proved require @has_routes() and are_marked(asked, levels, :both)
+  spec most = old @clears.size + pairs_touched(asked, max_pairs) + 2 * size_of(levels)
+
+  proved require @has_routes() and are_marked(asked, levels, :both) and most <= max_entries
+  claim @clears.size <= most
   claim @has_routes() and @keeps(old self) and identical(@ladders, old @ladders)
   claim @routes.size == top + levels.size + 1
   claim @have_rights(top, levels)
@@ -208,6 +238,7 @@ fn Sieve.add_rights(edit self, levels: [[PlacedSplit]], asked: Rows) {
   var rights = blank_rows
   for n, level in levels {
     invariant @has_routes() and @keeps(old self) and identical(@ladders, old @ladders)
+    invariant @clears.size + 2 * size_of(levels[n..]) <= most
     invariant @routes.size == top + n + 1 and are_marked(rights, levels[..n], :right)
     invariant @have_rights(top, levels)
       and are_shared_fairly(@routes[top..], old @clears.size, @row_count, levels)
@@ -234,7 +265,7 @@ fn Sieve.add_lefts(edit self, levels: [[PlacedSplit]], top: Size, earlier: Proof
     and @keeps(earlier)
     and identical(@ladders, old @ladders)
     and @routes == old @routes
-  claim @have_lefts(top, levels, 0)
+  claim @have_lefts(top, levels, 0) and @clears.size == old @clears.size
 
   var lefts = blank_rows
   for n, level in reverse levels {
@@ -242,7 +273,7 @@ fn Sieve.add_lefts(edit self, levels: [[PlacedSplit]], top: Size, earlier: Proof
       and @keeps(earlier)
       and identical(@ladders, old @ladders)
       and @routes == old @routes
-    invariant @row_count == old @row_count
+    invariant @row_count == old @row_count and @clears.size == old @clears.size
     invariant are_marked(lefts, levels[n..], :left) and @have_lefts(top, levels, n)
 
     mark_level(edit lefts, level, :left)
@@ -266,26 +297,33 @@ fn Side.bits(self, split: Split) -> u32 {
 }
 
 inline fn mark_level(edit rows: Rows, level: [PlacedSplit], side: Side) {
+  claim pairs_touched(rows, max_pairs) <= pairs_touched(old rows, max_pairs) + 2 * level.size
   claim every cell: Cell {
     has(rows, cell) == (has(old rows, cell) or any_has(level, side, cell))
   }
 
   for done, PlacedSplit { place, split } in level {
+    invariant pairs_touched(rows, max_pairs) <= pairs_touched(old rows, max_pairs) + 2 * done
     invariant every cell: Cell {
       has(rows, cell) == (has(old rows, cell) or any_has(level[..done], side, cell))
     }
 
+    spec before = rows
     mark(edit rows, place, side.bits(split))
+    proof mask_touches_two_pairs(before, rows, place.start / 64)
   }
 }
 
 // Adds a route that's like another, but has new entries for the pairs with a bit in `changed`.
 fn Sieve.add_route(edit self, take like: Route, changed: Rows, cleared: Rows) {
+  proved require @clears.size + pairs_touched(changed, max_pairs) <= max_entries
+  claim @clears.size <= old @clears.size + pairs_touched(changed, max_pairs)
   claim @is_after_route(old self, like, changed, cleared)
 
   var route = like
   for p in 0..@row_count.ceil_div(2) {
     invariant (old @clears).is_prefix_of(@clears)
+      and @clears.size == old @clears.size + pairs_touched(changed, p)
     invariant has_new_entries(route, like, p, changed, cleared, @clears, old @clears.size)
 
     if changed[2 * p] != blank_row or changed[2 * p + 1] != blank_row {
@@ -299,6 +337,7 @@ fn Sieve.add_route(edit self, take like: Route, changed: Rows, cleared: Rows) {
 
 // Adds each of the first rows to the entry that the route has for it.
 fn add_to_entries(edit clears: List<Pair>, route: Route, row_count: Size, added: Rows) {
+  proved require row_count <= max_rows and every entry in route { entry < clears.size }
   claim are_added(old clears, clears, route, row_count, added)
 
   for r in 0..row_count {

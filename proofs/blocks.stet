@@ -255,3 +255,7 @@ spec fn are_needed(
   (every page, _ in comparisons { walk.need_measurement(forest, page * page_size) })
     and every measurement, _ in detours { walk.need_measurement(forest, measurement) }
 }
+
+spec fn count_on(comparisons: Map<Size, List<Comparison>>, page: Int) -> Int {
+  if comparisons.get(page) is some(shared) { shared.size } else { 0 }
+}

@@ -33,3 +33,19 @@ spec fn Outline.extends(self, earlier: Outline) -> Bool {
 spec fn is_range(bits: u32, first: Int, end: Int) -> Bool {
   every bit in 0..32 { has_bit32(bits, bit) == (first <= bit < end) }
 }
+
+spec fn cheapest(branch: Tree) -> List<Size> {
+  match branch {
+    :vote(grade) => [grade]
+    :split(_, first, second) => {
+      common = cheapest(first).filter(grade => cheapest(second).has(grade))
+      if common.is_empty() { cheapest(first) + cheapest(second) } else { common }
+    }
+  }
+}
+
+// A branch needs at most a bit for each leaf, and one fewer if it can share the one that it
+// inherits.
+spec fn most_bits(branch: Tree, inherited: Size?) -> Int {
+  walk.leaf_count(branch) - Int(inherited is some(grade) and cheapest(branch).has(grade))
+}

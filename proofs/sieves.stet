@@ -48,15 +48,27 @@ spec fn are_filed(asking: Map<Size, List<PlacedSplit>>) -> Bool {
   every measurement, splits in asking { all_ask(splits, measurement) }
 }
 
+spec fn have_trees(asking: Map<Size, List<PlacedSplit>>, placed: [PlacedTree]) -> Bool {
+  every apple: List<F32> {
+    every cell: Cell {
+      any_filed_clears(asking, apple, cell) == any_tree_clears(placed, apple, cell)
+    }
+  }
+}
+
+// It also has these splits of the tree at this place.
 spec fn have_splits(
   asking: Map<Size, List<PlacedSplit>>,
   placed: [PlacedTree],
-  more: [PlacedSplit],
+  place: Place,
+  splits: [Split],
 ) -> Bool {
   every apple: List<F32> {
     every cell: Cell {
       any_filed_clears(asking, apple, cell)
-        == (any_tree_clears(placed, apple, cell) or any_clears(more, apple, cell))
+        == (any_tree_clears(placed, apple, cell)
+          or (cell.lane == place.lane
+            and outlines.is_cleared(splits, apple, cell.at() - place.start)))
     }
   }
 }
@@ -530,4 +542,48 @@ proof fn ladder_is_added(
         == (before.rules_out(apple, cell) or after.step_clears(added.step(apple), cell))
     }
   }
+}
+
+// Why a u16 can number the entries.
+
+const max_entries = 1 << 16
+
+spec fn size_of(levels: [List<PlacedSplit>]) -> Int { levels.sum(level => level.size) }
+
+spec fn filed_count(asking: Map<Size, List<PlacedSplit>>) -> Int {
+  asking.values().sum(splits => splits.size)
+}
+
+// How many of the first pairs have a bit.
+spec fn pairs_touched(rows: Rows, pairs: Int) -> Int {
+  range_list(0, pairs).count(p => touches(rows, p))
+}
+
+proof fn mask_touches_two_pairs(before: Rows, after: Rows, row: Int) {
+  require every r in 0..max_rows { 0 <= r - row <= 1 or after[r] == before[r] }
+  claim pairs_touched(after, max_pairs) <= pairs_touched(before, max_pairs) + 2
+
+  prove every p in 0..max_pairs {
+    p == row / 2 or p == row / 2 + 1 or touches(after, p) == touches(before, p)
+  }
+}
+
+proof fn runs_have_every_split(splits: [PlacedSplit]) {
+  spec levels = splits.chunks_by(placed => placed.split.question.threshold)
+
+  claim size_of(levels) == splits.size
+
+  decreases splits.size
+
+  if splits.size > 0 { runs_have_every_split(splits[levels[0].size..]) }
+}
+
+// A split takes at most six entries, and 32 steps.
+spec fn Sieve.has_room_for(self, splits: Int) -> Bool {
+  @clears.size + 6 * splits <= max_entries and @ladders.step_count() + 32 * splits < 1 << 32
+}
+
+spec fn Sieve.grew_by(self, earlier: Sieve, splits: Int) -> Bool {
+  @clears.size <= earlier.clears.size + 6 * splits
+    and @ladders.step_count() <= earlier.ladders.step_count() + 32 * splits
 }
