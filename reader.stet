@@ -1,4 +1,5 @@
 // Reads and checks a model's text. README.md describes the format.
+import ./format
 import ./trees { Forest, Question, Tree, is_sound }
 
 must only panic explicitly
@@ -42,6 +43,9 @@ pub fn read_forest(text: Str) -> Forest fails ModelError {
     }
   }
 
+  // It has all of the text, as it's written. So a model that's cut short is never half loaded.
+  claim if succeeds { format.spell(format.statements(text.lines()), result) }
+
   var lines = Lines { all: text.lines(), done: 0 }
   if lines.next() is not ["apple-model", "1"] { fail lines.error(:expected("`apple-model 1`")) }
   measurements = read_names(edit lines, "measurements")
@@ -49,6 +53,8 @@ pub fn read_forest(text: Str) -> Forest fails ModelError {
 
   var forest = List<Tree>()
   loop {
+    invariant lines.all == text.lines() and lines.position() == 3 + format.line_count(forest)
+    invariant format.have_trees(lines.statements(), 3, forest, measurements.keys(), grades.keys())
     decreases lines.all.size - lines.done
 
     match lines.next() {
@@ -66,9 +72,21 @@ pub fn read_forest(text: Str) -> Forest fails ModelError {
 // Gives each name its place in the line that listed it.
 type Names = Map<Text, Size>
 
+spec fn are_in_order(names: Names) -> Bool {
+  every name, place in names { names.keys().get(place) == name }
+}
+
 fn read_names(edit lines: Lines, keyword: Str) -> Names fails ModelError {
   claim if succeeds {
     result.size > 0 and every _, place in result { place < result.size }
+  }
+
+  claim lines.all == old lines.all
+  claim if succeeds {
+    are_in_order(result)
+      and lines.position() == (old lines).position() + 1
+      and lines.statements().get((old lines).position()) is some(words)
+      and format.lists(words, keyword, result.keys())
   }
 
   words = lines.next()
@@ -77,7 +95,11 @@ fn read_names(edit lines: Lines, keyword: Str) -> Names fails ModelError {
   }
 
   var names = Map<Text, Size>()
-  for name in words[1..] {
+  for done, name in words[1..] {
+    invariant names.size == done
+      and are_in_order(names)
+      and every at, key in names.keys() { key == words[at + 1] }
+
     if names.has(name) { fail lines.error(:repeated_name(name)) }
     names[name] = names.size
   }
@@ -94,6 +116,19 @@ fn read_tree(edit lines: Lines, measurements: Names, grades: Names, levels: Leve
   proved require every _, place in grades { place < grades.size }
   claim if succeeds { is_sound(result, levels, measurements.size, grades.size) }
   claim lines.all.size - lines.done <= old (lines.all.size - lines.done)
+  proved require are_in_order(measurements) and are_in_order(grades)
+  claim lines.all == old lines.all
+  claim if succeeds {
+    lines.position() == (old lines).position() + format.tree_line_count(result)
+      and format.have_tree(
+        lines.statements(),
+        (old lines).position(),
+        result,
+        measurements.keys(),
+        grades.keys(),
+      )
+  }
+
   decreases levels
 
   (name, number, missing_goes_left) = match lines.next() {
@@ -114,20 +149,49 @@ fn read_tree(edit lines: Lines, measurements: Names, grades: Names, levels: Leve
 }
 
 fn read_threshold(word: Str) -> F32? {
-  claim if result is some(threshold) { threshold.is_finite() }
+  claim if result is some(threshold) {
+    threshold.is_finite() and identical(format.number_in(word), result)
+  }
 
-  threshold = try word.to_f32()
+  threshold = try word.bytes.to_f32()
   if threshold.is_finite() { threshold } else { none }
 }
 
 type Lines { all: List<Str>, done: Size } where done <= all.size
 
+spec fn Lines.statements(self) -> List<format.Words> { format.statements(@all) }
+
+// How many statements have been read.
+spec fn Lines.position(self) -> Int { format.statements(@all[..@done]).size }
+
+spec fn Lines.has_read(self, earlier: Lines, words: [Str]) -> Bool {
+  @position() == earlier.position() + 1
+    and @statements().get(earlier.position()) is some(statement)
+    and statement == words.map(word => word.bytes)
+}
+
+proof fn statements_join(lines: [Str], at: Int) {
+  require 0 <= at <= lines.size
+  claim format.statements(lines) == format.statements(lines[..at]) + format.statements(lines[at..])
+  decreases at
+
+  if at > 0 { statements_join(lines[1..], at - 1) }
+}
+
 // Returns the words of the next line that isn't blank or a comment.
 fn Lines.next_if_any(edit self) -> List<Str>? {
-  claim @all.size == old @all.size and @done >= old @done
-  claim if result is not none { @done > old @done }
+  claim @all == old @all and @done >= old @done
+  claim if result is some(words) {
+    @done > old @done and @has_read(old self, words)
+  } else {
+    (old self).position() == @statements().size
+  }
 
   while @done < @all.size {
+    invariant @position() == (old self).position()
+
+    proof statements_join(@all, @done)
+    proof statements_join(@all[..@done + 1], @done)
     words = @all[@done].words().list()
     @done += 1
     if words is [first, ..] and not first.starts_with("#") { return words }
@@ -137,8 +201,12 @@ fn Lines.next_if_any(edit self) -> List<Str>? {
 }
 
 fn Lines.next(edit self) -> List<Str> fails ModelError {
-  claim @all.size == old @all.size and @done >= old @done
-  claim if succeeds { @done > old @done }
+  claim @all == old @all and @done >= old @done
+  claim if succeeds {
+    @done > old @done and @has_read(old self, result)
+  } else {
+    (old self).position() == @statements().size
+  }
 
   @next_if_any() else fail @error(:cut_short)
 }

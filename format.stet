@@ -1,0 +1,99 @@
+// The model format that README.md describes, as a relation between a text and a forest. Only claims
+// use it.
+import ./trees { Forest, Question, Tree }
+
+pub type Words = List<List<u8>>
+
+// The words of each line that isn't blank or a comment.
+pub spec fn statements(lines: [Str]) -> List<Words> {
+  decreases lines.size
+
+  if lines.is_empty() { return [] }
+  words = lines[0].word_list()
+  later = statements(lines[1..])
+  if words.is_empty() or words[0].starts_with("#") { later } else { [words] + later }
+}
+
+// The lines are this forest's, from the first to the last.
+pub spec fn spell(lines: [Words], forest: Forest) -> Bool {
+  lines.size == 4 + line_count(forest.trees)
+    and lines[0] == ["apple-model", "1"]
+    and lists(lines[1], "measurements", forest.measurements)
+    and lists(lines[2], "grades", forest.grades)
+    and have_trees(lines, 3, forest.trees, forest.measurements, forest.grades)
+    and lines[lines.size - 1] == ["end"]
+}
+
+pub spec fn lists(words: Words, keyword: [u8], names: [Text]) -> Bool {
+  words.size == names.size + 1
+    and names.size > 0
+    and words[0] == keyword
+    and (every at, name in names { words[at + 1] == name })
+    and every j in 0..names.size {
+      every i in 0..j { names[i] != names[j] }
+    }
+}
+
+// These trees follow one another from line `at`, each after a line that says `tree`.
+pub spec fn have_trees(
+  lines: [Words],
+  at: Int,
+  forest: [Tree],
+  measurements: [Text],
+  grades: [Text],
+) -> Bool {
+  every i, tree in forest {
+    start = at + line_count(forest[..i])
+    is_line(lines, start, "tree") and have_tree(lines, start + 1, tree, measurements, grades)
+  }
+}
+
+pub spec fn have_tree(
+  lines: [Words],
+  at: Int,
+  tree: Tree,
+  measurements: [Text],
+  grades: [Text],
+) -> Bool {
+  words = lines.get(at) else return false
+  match tree {
+    :vote(grade) => grade < grades.size and words == ["vote", grades[grade]]
+    :split(question, left, right) => {
+      middle = at + 1 + tree_line_count(left)
+      asks(words, question, measurements)
+        and have_tree(lines, at + 1, left, measurements, grades)
+        and is_line(lines, middle, "else")
+        and have_tree(lines, middle + 1, right, measurements, grades)
+    }
+  }
+}
+
+pub spec fn asks(words: Words, question: Question, measurements: [Text]) -> Bool {
+  words.size >= 4
+    and question.measurement < measurements.size
+    and words[..3] == ["if", measurements[question.measurement], "<="]
+    and identical(number_in(words[3]), some(question.threshold))
+    and words[4..] == if question.missing_goes_left { ["or", "missing"] } else { [] }
+}
+
+// No text that a program can hold is longer than this.
+pub spec fn number_in(word: [u8]) -> F32? {
+  if word.size <= 1 << 48 { word.to_f32() } else { none }
+}
+
+pub spec fn is_line(lines: [Words], at: Int, word: [u8]) -> Bool {
+  lines.get(at) is some(words) and words == [word]
+}
+
+pub spec fn line_count(forest: [Tree]) -> Int {
+  claim result >= 0
+
+  forest.sum(tree => 1 + tree_line_count(tree))
+}
+
+pub spec fn tree_line_count(tree: Tree) -> Int {
+  claim result > 0
+
+  :split(_, left, right) = tree else return 1
+  2 + tree_line_count(left) + tree_line_count(right)
+}
