@@ -8,9 +8,10 @@ must only panic explicitly
 
 import parallel
 import ./blocks { Block }
+import ./format
 import ./reader
 import ./sections { Section }
-import ./trees { Tree, is_sound }
+import ./trees { Forest, Tree, is_sound }
 import ./votes { winner }
 import ./walk
 
@@ -65,6 +66,19 @@ pub type Model {
 // Reads and checks a model's text, whose format is in README.md.
 pub fn Model.load(text: Str) -> Model fails ModelError {
   claim never panics except ["deep recursion"]
+
+  // Every good model loads, and one that loads is the whole text, as it's written.
+  claim every written: Forest {
+    if format.is_model(text, written) { succeeds }
+  }
+
+  claim if succeeds {
+    format.is_model(text, Forest {
+      measurements: result.measurements,
+      grades: result.grades,
+      trees: result.trees,
+    })
+  }
 
   // A model is refused just when the reader refuses it, and otherwise has all that was read.
   claim if reader.read_forest(text) fails error { fails refusal and refusal == error }

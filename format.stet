@@ -1,8 +1,12 @@
 // The model format that README.md describes, as a relation between a text and a forest. Only claims
 // use it.
-import ./trees { Forest, Question, Tree }
+import ./trees { Forest, Question, Tree, is_sound }
 
 pub type Words = List<List<u8>>
+
+pub spec fn is_model(text: Str, forest: Forest) -> Bool {
+  spell(statements(text.lines()), forest) and is_allowed(forest)
+}
 
 // The words of each line that isn't blank or a comment.
 pub spec fn statements(lines: [Str]) -> List<Words> {
@@ -96,4 +100,11 @@ pub spec fn tree_line_count(tree: Tree) -> Int {
 
   :split(_, left, right) = tree else return 1
   2 + tree_line_count(left) + tree_line_count(right)
+}
+
+// The forest has a tree, and none that's too deep, or names what doesn't exist.
+pub spec fn is_allowed(forest: Forest) -> Bool {
+  forest.trees.size > 0 and every tree in forest.trees {
+    is_sound(tree, trees.max_depth, forest.measurements.size, forest.grades.size)
+  }
 }

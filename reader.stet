@@ -46,6 +46,13 @@ pub fn read_forest(text: Str) -> Forest fails ModelError {
   // It has all of the text, as it's written. So a model that's cut short is never half loaded.
   claim if succeeds { format.spell(format.statements(text.lines()), result) }
 
+  // It accepts every good model.
+  claim every written: Forest {
+    if format.spell(format.statements(text.lines()), written) and format.is_allowed(written) {
+      succeeds
+    }
+  }
+
   var lines = Lines { all: text.lines(), done: 0 }
   if lines.next() is not ["apple-model", "1"] { fail lines.error(:expected("`apple-model 1`")) }
   measurements = read_names(edit lines, "measurements")
@@ -55,7 +62,18 @@ pub fn read_forest(text: Str) -> Forest fails ModelError {
   loop {
     invariant lines.all == text.lines() and lines.position() == 3 + format.line_count(forest)
     invariant format.have_trees(lines.statements(), 3, forest, measurements.keys(), grades.keys())
+    invariant every written: Forest {
+      if format.spell(lines.statements(), written) and format.is_allowed(written) {
+        written.measurements == measurements.keys()
+          and written.grades == grades.keys()
+          and forest.size <= written.trees.size
+          and identical(forest, written.trees[..forest.size])
+      }
+    }
+
     decreases lines.all.size - lines.done
+
+    proof next_tree_or_end(lines.statements(), forest)
 
     match lines.next() {
       ["tree"] => forest.push(read_tree(edit lines, measurements, grades, trees.max_depth))
@@ -87,6 +105,13 @@ fn read_names(edit lines: Lines, keyword: Str) -> Names fails ModelError {
       and lines.position() == (old lines).position() + 1
       and lines.statements().get((old lines).position()) is some(words)
       and format.lists(words, keyword, result.keys())
+  }
+
+  claim every listed: List<Text> {
+    if (old lines).statements().get((old lines).position()) is some(words)
+        and format.lists(words, keyword, listed) {
+      succeeds and result.keys() == listed
+    }
   }
 
   words = lines.next()
@@ -129,6 +154,18 @@ fn read_tree(edit lines: Lines, measurements: Names, grades: Names, levels: Leve
       )
   }
 
+  claim every written: Tree {
+    if format.have_tree(
+      lines.statements(),
+      (old lines).position(),
+      written,
+      measurements.keys(),
+      grades.keys(),
+    ) and is_sound(written, levels, measurements.size, grades.size) {
+      succeeds and identical(result, written)
+    }
+  }
+
   decreases levels
 
   (name, number, missing_goes_left) = match lines.next() {
@@ -149,6 +186,7 @@ fn read_tree(edit lines: Lines, measurements: Names, grades: Names, levels: Leve
 }
 
 fn read_threshold(word: Str) -> F32? {
+  claim if format.number_in(word) is some(number) and number.is_finite() { result is not none }
   claim if result is some(threshold) {
     threshold.is_finite() and identical(format.number_in(word), result)
   }
@@ -168,6 +206,29 @@ spec fn Lines.has_read(self, earlier: Lines, words: [Str]) -> Bool {
   @position() == earlier.position() + 1
     and @statements().get(earlier.position()) is some(statement)
     and statement == words.map(word => word.bytes)
+}
+
+proof fn next_tree_or_end(lines: [format.Words], done: [Tree]) {
+  spec at = 3 + format.line_count(done)
+
+  claim every written: Forest {
+    if format.spell(lines, written)
+        and done.size <= written.trees.size
+        and identical(done, written.trees[..done.size]) {
+      if done.size == written.trees.size {
+        at == lines.size - 1 and format.is_line(lines, at, "end")
+      } else {
+        format.is_line(lines, at, "tree")
+          and format.have_tree(
+            lines,
+            at + 1,
+            written.trees[done.size],
+            written.measurements,
+            written.grades,
+          )
+      }
+    }
+  }
 }
 
 proof fn statements_join(lines: [Str], at: Int) {

@@ -18,6 +18,8 @@ pub data Question { measurement: Size, threshold: F32, missing_goes_left: Bool }
 // Says that no path has more than `levels` splits, that every threshold is finite, and that the
 // tree names only measurements and grades that exist.
 pub spec fn is_sound(tree: Tree, levels: Int, measurements: Int, grades: Int) -> Bool {
+  claim if result { levels >= 0 }
+
   match tree {
     :vote(grade) => levels >= 0 and grade < grades
     :split(question, left, right) => question.measurement < measurements
