@@ -62,9 +62,6 @@ pub fn lay_out(forest: [Tree]) -> List<Block> {
 
   var blocks = List<Block>(), first: Size = 0
   while first < forest.size {
-    invariant first <= forest.size
-      and identical(blocks.flat_map(block => block.trees), forest[..first])
-
     end = min(first + lanes, forest.size)
     blocks.push(Block.new(forest[first..end]))
     first = end
@@ -209,11 +206,7 @@ inline fn Block.survivors(self, pages: [Page], has_missing: Bool, _apple: [F32])
     invariant every k in 0..lanes { is_lane_after(masks[k], k, @comparisons[..done], [], _apple) }
 
     page = pages[comparison.page]
-    spec before = masks
     for k in 0..lanes {
-      invariant every j in k..lanes { masks[j] == before[j] }
-      invariant every j in 0..k { comparison.turns(before[j], masks[j], j, _apple) }
-
       is_above = page[comparison.slots[k]] > comparison.thresholds[k]
       masks[k] |= if is_above { comparison.clears[k] } else { 0 }
     }
@@ -229,7 +222,6 @@ inline fn Block.survivors(self, pages: [Page], has_missing: Bool, _apple: [F32])
       all_or_none = 0 -% u32(Int(pages[detour.page][detour.slot].is_nan()))
       spec before = masks
       for k in 0..lanes {
-        invariant every j in k..lanes { masks[j] == before[j] }
         invariant every j in 0..k { detour.turns(before[j], masks[j], j, _apple) }
 
         masks[k] |= detour.clears[k] & all_or_none
@@ -237,7 +229,6 @@ inline fn Block.survivors(self, pages: [Page], has_missing: Bool, _apple: [F32])
     }
   }
 
-  prove every k in 0..lanes { is_lane_after(masks[k], k, @comparisons, @detours, _apple) }
   prove every k in 0..@tree_count {
     (~masks[k]).trailing_zeros() == walk.leaf(@trees[k], _apple)
   } by {

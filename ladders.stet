@@ -61,8 +61,6 @@ pub proof fn rank_settles(thresholds: [F32], value: F32) {
   claim every i in 0..thresholds.size {
     (value <= thresholds[i]) == (i + 1 < rank(thresholds, value))
   }
-
-  count_settles(thresholds, value)
 }
 
 pub fn Ladders.new() -> Ladders { Ladders {} }
@@ -140,12 +138,6 @@ inline fn count_at_or_above<n>(thresholds: [F32; n], value: F32) -> Int {
     invariant every j in 0..32 { has_bit32(found, j) == (j < k and value <= thresholds[j]) }
 
     found |= if value <= thresholds[k] { u32(1) << k } else { 0 }
-  }
-
-  prove every count in 0..n + 1 {
-    if is_under(thresholds, value, count) { found.count_ones() == count }
-  } by {
-    low_bits_count(found, count)
   }
 
   found.count_ones()

@@ -68,7 +68,6 @@ pub fn Outline.new(tree: Tree) -> Outline {
 
   var outline = Outline {}
   _ = outline.add(tree, none)
-  prove outline.decides(0, tree, none, [])
   outline
 }
 
@@ -110,8 +109,6 @@ fn Outline.add(edit self, branch: Tree, inherited: Size?) -> u32 {
   prove every apple: List<F32> {
     @decides(start, branch, grade, apple) and not is_cleared(@splits, apple, @grades.size)
   }
-
-  prove @is_bounded() and @extends(old self) and is_range(bits, start, @grades.size)
 
   if inherited != grade {
     bits |= u32(1) << @grades.size

@@ -252,7 +252,6 @@ fn Lines.next_if_any(edit self) -> List<Str>? {
     invariant @position() == (old self).position()
 
     proof statements_join(@all, @done)
-    proof statements_join(@all[..@done + 1], @done)
     words = @all[@done].words().list()
     @done += 1
     if words is [first, ..] and not first.starts_with("#") { return words }

@@ -84,12 +84,9 @@ pub fn mark(edit rows: Rows, place: Place, bits: u32) {
   }
 
   (row, shift) = (place.start / word_bits, place.start % word_bits)
-  proof shifted_bits(rows[row][place.lane], bits, shift)
   rows[row][place.lane] |= u64(bits) <<% shift
   if shift > 0 {
     overhang = u64(bits) >> (word_bits - shift)
-    proof overhanging_bits(rows[min(row + 1, max_rows - 1)][place.lane], bits, shift)
-    proof overhanging_bits(0, bits, shift)
     if overhang != 0 { rows[row + 1][place.lane] |= overhang }
   }
 }
@@ -110,15 +107,10 @@ pub inline fn keep_leftmost(
 
   var carries = [u64(0); lanes]
   for r in 0..max_rows {
+    // A lane carries into a row just when a mask's lead straddles it and the row before.
     invariant every k in 0..lanes { carries[k] == Int(is_carried(leads, k, r * word_bits)) }
-    invariant every q in 0..r {
-      every k in 0..lanes { has_survivors(masks[q][k], leads, q, k) }
-    }
-
-    invariant every q in r..max_rows { masks[q] == (old masks)[q] }
 
     if r >= row_count { break }
-    spec before = masks
     for k in 0..lanes {
       invariant every j in 0..lanes {
         carries[j] == Int(is_carried(leads, j, (r + Int(j < k)) * word_bits))
@@ -126,7 +118,6 @@ pub inline fn keep_leftmost(
 
       invariant every j in 0..k { has_survivors(masks[r][j], leads, r, j) }
       invariant every j in k..lanes { masks[r][j] == (old masks)[r][j] }
-      invariant every q in 0..max_rows { q == r or masks[q] == before[q] }
 
       proof word_step(leads, old masks, starts, row_count, r, k, carries[k])
       cleared = masks[r][k]

@@ -105,20 +105,16 @@ fn Section.new(placed: [PlacedTree]) -> Section {
   voters = voters_by_grade(placed)
   var grades = voters.keys()
   prove are_candidates(grades, placed)
-  prove grades.has(placed[0].outline.grades[0])
-  spec candidates = grades
   last_grade = grades.pop() else panic("a section has a tree")
   var ballots = List<Ballot>(), first: Size = 0
   while first < grades.size {
     invariant first <= grades.size and listed_on(ballots) == grades[..first]
-    invariant every ballot in ballots { ballot.is_for(placed, row_count) }
 
     end = min(first + ballot_size, grades.size)
     ballots.push(Ballot.new(grades[first..end], voters, row_count))
     first = end
   }
 
-  prove listed_on(ballots) + [last_grade] == candidates
   Section {
     placed: proof_only(placed),
     starts,
@@ -163,24 +159,8 @@ fn Ballot.new(grades: [Size], voters: Map<Size, Rows>, row_count: Size) -> Ballo
   }
 
   for g, grade in grades {
-    invariant ballot.listed == grades and ballot.has_voters(voters, g, row_count)
-    invariant every spare in g..ballot_size { ballot.grades[spare] == 0 }
-
     ballot.grades[g] = grade
-    spec before = ballot
-    for r in 0..row_count {
-      invariant ballot.listed == grades
-        and ballot.grades == before.grades
-        and ballot.leaves.size == row_count
-      invariant every q in 0..row_count {
-        every h in 0..ballot_size {
-          ballot.leaves[q][h]
-            == if h == g and q < r { voters[grade][q] } else { before.leaves[q][h] }
-        }
-      }
-
-      ballot.leaves[r][g] = voters[grade][r]
-    }
+    for r in 0..row_count { ballot.leaves[r][g] = voters[grade][r] }
   }
 
   ballot
@@ -195,12 +175,10 @@ pub simd fn tally(sections: [Section], grade_count: Size, apple: [F32]) -> List<
 
   var votes = List.filled(grade_count, 0)
   for done, section in sections {
-    invariant votes.size == grade_count
     invariant every grade, count in votes {
       count == walk.votes_for(trees_of(sections[..done]), apple, grade)
     }
 
-    prove identical(trees_of(sections), trees_of(sections[..done]) + trees_of(sections[done..]))
     section.add_votes(apple, edit votes)
   }
 

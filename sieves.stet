@@ -120,11 +120,9 @@ fn by_measurement(placed: [PlacedTree]) -> Map<Size, List<PlacedSplit>> {
   for done, PlacedTree { place, outline, .. } in placed {
     invariant are_filed(asking) and have_trees(asking, placed[..done])
     invariant filed_count(asking) == split_count(placed[..done])
-    invariant every measurement, _ in asking { any_tree_asks(placed, measurement) }
 
     for filed, split in outline.splits {
       invariant are_filed(asking) and filed_count(asking) == split_count(placed[..done]) + filed
-      invariant every measurement, _ in asking { any_tree_asks(placed, measurement) }
       invariant have_splits(asking, placed[..done], place, outline.splits[..filed])
 
       file(edit asking, PlacedSplit { place, split })
@@ -203,7 +201,6 @@ fn Sieve.add_ladder(edit self, measurement: Size, levels: [[PlacedSplit]]) {
     mark_level(edit if_missing, level, :if_missing)
   }
 
-  prove levels.size <= size_of(levels)
   @routes.grow_to(@ladders.step_count(), [0; max_pairs])
   @ladders.add(measurement, thresholds)
   @add_route([0; max_pairs], asked, if_missing)
@@ -269,11 +266,6 @@ fn Sieve.add_lefts(edit self, levels: [[PlacedSplit]], top: Size, earlier: Proof
 
   var lefts = blank_rows
   for n, level in reverse levels {
-    invariant @has_routes()
-      and @keeps(earlier)
-      and identical(@ladders, old @ladders)
-      and @routes == old @routes
-    invariant @row_count == old @row_count and @clears.size == old @clears.size
     invariant are_marked(lefts, levels[n..], :left) and @have_lefts(top, levels, n)
 
     mark_level(edit lefts, level, :left)
@@ -341,8 +333,6 @@ fn add_to_entries(edit clears: List<Pair>, route: Route, row_count: Size, added:
   claim are_added(old clears, clears, route, row_count, added)
 
   for r in 0..row_count {
-    invariant are_added(old clears, clears, route, r, added)
-
     spec before = clears
     add_row(edit clears[route[r / 2]][r % 2], added[r])
     proof row_is_added(old clears, before, clears, route, r, added)
@@ -370,7 +360,6 @@ pub inline fn Sieve.ruled_out(self, apple: [F32]) -> Rows {
   while first < @ladders.count() {
     invariant first <= @ladders.count()
       and (first % ladders_at_once == 0 or first == @ladders.count())
-    invariant @has_climbed(first, apple, masks)
 
     end = min(first + ladders_at_once, @ladders.count())
     for i in first..end {

@@ -144,9 +144,7 @@ spec fn total(row: Row) -> Int {
 
 proof fn lanes_add_up(ballot: Ballot, selected: Rows, counts: [Row; ballot_size]) {
   require ballot.has_counted(selected, counts, min(max_rows, ballot.leaves.size), 0, 0)
-  claim every g in 0..ballot_size { total(counts[g]) == ballot.ones(selected, g, lanes) } by {
-    unfold ballot.ones(selected, g, lanes) 9
-  }
+  claim every g in 0..ballot_size { total(counts[g]) == ballot.ones(selected, g, lanes) }
 }
 
 spec fn quarter(counts: u64, g: Int) -> Int {
@@ -190,15 +188,10 @@ proof fn picks_add_up(picks: [Pick], first: Int, middle: Int, end: Int) {
 
 proof fn one_bit_fewer(word: u64, shift: Int) {
   require 0 <= shift < 64, has_bit(word, shift)
-  claim (word & ~(u64(1) << shift)).count_ones() == word.count_ones() - 1 by { cases shift }
+  claim (word & ~(u64(1) << shift)).count_ones() == word.count_ones() - 1
   claim every j in 0..64 {
     has_bit(word & ~(u64(1) << shift), j) == (has_bit(word, j) and j != shift)
   }
-}
-
-proof fn no_bits(word: u64) {
-  require every j in 0..64 { not has_bit(word, j) }
-  claim word == 0 by bits
 }
 
 proof fn word_counts_picks(word: u64, picks: [Pick], first: Int) {
@@ -206,10 +199,7 @@ proof fn word_counts_picks(word: u64, picks: [Pick], first: Int) {
   claim word.count_ones() == picks_in(picks, first, first + word_bits)
   decreases picks.size
 
-  if picks.size == 0 {
-    no_bits(word)
-    return
-  }
+  if picks.size == 0 { return }
 
   last = picks[picks.size - 1]
   if last.is_wanted and first <= last.number < first + word_bits {
@@ -274,13 +264,8 @@ proof fn ballot_counts_picks(
   decreases lane_count
 
   if lane_count > 0 {
-    first = (lane_count - 1) * lane_bits
-    used = first + ballot.leaves.size * word_bits
     ballot_counts_picks(ballot, selected, g, picks, lane_count - 1)
     lane_counts_picks(ballot, selected, g, picks, lane_count - 1, ballot.leaves.size)
-    prove picks_in(picks, used, first + lane_bits) == 0
-    picks_add_up(picks, first, used, first + lane_bits)
-    picks_add_up(picks, 0, first, first + lane_bits)
   }
 }
 
@@ -289,9 +274,6 @@ proof fn selected_bit_votes(placed: [PlacedTree], i: Int, apple: [F32], grade: I
   require are_placed(placed), 0 <= i < placed.size, apple.size <= 1 << 48
   require cell.lane == placed[i].place.lane, cell.at() == selected_by(placed[i], apple)
   claim is_voter(placed, grade, cell) == (walk.vote(placed[i].tree, apple) == grade)
-
-  prove placed[i].outline.votes_as(placed[i].tree, apple)
-  prove every j in 0..placed.size { j == i or not tree_votes(placed[j], 32, grade, cell) }
 }
 
 proof fn and_of_bits(a: u64, b: u64) {
@@ -399,10 +381,6 @@ proof fn last_grade_gets_the_rest(section: Section, apple: [F32]) {
 
   claim section.trees().count(tree => not counted.has(walk.vote(tree, apple)))
     == walk.votes_for(section.trees(), apple, section.last_grade)
-
-  prove every tree in section.placed {
-    tree.outline.votes_as(tree.tree, apple) and tree.outline.grades.has(walk.vote(tree.tree, apple))
-  }
 }
 
 proof fn grade_is_new(section: Section, b: Int, g: Int) {
@@ -410,16 +388,6 @@ proof fn grade_is_new(section: Section, b: Int, g: Int) {
   claim not (listed_on(section.ballots[..b]) + section.ballots[b].listed[..g]).has(
     section.ballots[b].listed[g]
   )
-
-  prove listed_on(section.ballots)
-    == listed_on(section.ballots[..b])
-      + section.ballots[b].listed
-      + listed_on(section.ballots[b + 1..])
-
-  all = listed_on(section.ballots) + [section.last_grade]
-  at = listed_on(section.ballots[..b]).size + g
-  prove all[at] == section.ballots[b].listed[g]
-    and all[..at] == listed_on(section.ballots[..b]) + section.ballots[b].listed[..g]
 }
 
 proof fn grades_have_counts(section: Section, measurements: Int, grades: Int) {
@@ -431,10 +399,5 @@ proof fn grades_have_counts(section: Section, measurements: Int, grades: Int) {
 
   prove every tree in section.placed {
     every grade in tree.outline.grades { grade < grades }
-  }
-
-  prove every grade in listed_on(section.ballots) + [section.last_grade] { grade < grades }
-  prove every ballot in section.ballots {
-    every grade in ballot.listed { grade < grades }
   }
 }

@@ -68,12 +68,6 @@ spec fn is_free(comparisons: Map<Size, List<Comparison>>, page: Int, at: Int, la
   comparison.clears[lane] == 0
 }
 
-proof fn first_clear_bit(mask: u32, bit: Int) {
-  require 0 <= bit < 32, not has_bit32(mask, bit)
-  require every lower in 0..32 { lower >= bit or has_bit32(mask, lower) }
-  claim (~mask).trailing_zeros() == bit
-}
-
 spec fn stand_for(comparisons: [Comparison], detours: [Detour], forest: [Tree]) -> Bool {
   every apple: List<F32> {
     every k in 0..lanes {
@@ -223,12 +217,6 @@ spec fn is_lane_after(
   }
 }
 
-spec fn Comparison.turns(self, before: u32, after: u32, lane: Lane, apple: [F32]) -> Bool {
-  every leaf in 0..32 {
-    has_bit32(after, leaf) == (has_bit32(before, leaf) or @rules_out(apple, lane, leaf))
-  }
-}
-
 spec fn Detour.turns(self, before: u32, after: u32, lane: Lane, apple: [F32]) -> Bool {
   every leaf in 0..32 {
     has_bit32(after, leaf) == (has_bit32(before, leaf) or @rules_out(apple, lane, leaf))
@@ -243,8 +231,6 @@ proof fn leftmost_is_reached(block: Block, lane: Lane, mask: u32, apple: [F32]) 
   prove every leaf in 0..32 {
     has_bit32(mask, leaf) == rules_out(block.trees[lane], 0, apple, leaf)
   }
-
-  first_clear_bit(mask, walk.leaf(block.trees[lane], apple))
 }
 
 spec fn are_needed(

@@ -29,14 +29,6 @@ spec fn is_under(numbers: [F32], value: F32, count: Int) -> Bool {
   every k in 0..numbers.size { (value <= numbers[k]) == (k < count) }
 }
 
-proof fn count_settles(thresholds: [F32], value: F32) {
-  require go_down(thresholds)
-  claim is_under(thresholds, value, thresholds.count(threshold => value <= threshold))
-  decreases thresholds.size
-
-  if thresholds.size > 0 { count_settles(thresholds[..thresholds.size - 1], value) }
-}
-
 proof fn rank_splits_in_two(ladder: Ladder, rungs: [Rung], value: F32) {
   spec place = rank(ladder.thresholds, value)
 
@@ -46,12 +38,4 @@ proof fn rank_splits_in_two(ladder: Ladder, rungs: [Rung], value: F32) {
   claim is_under(rungs[ladder.first_rung + place / rung_size], value, place % rung_size)
 
   rank_settles(ladder.thresholds, value)
-  prove every at in 0..(pivot_count + 1) * rung_size {
-    (value <= entry(ladder.thresholds, at)) == (at < place)
-  }
-}
-
-proof fn low_bits_count(bits: u32, count: Int) {
-  require 0 <= count <= 32, every k in 0..32 { has_bit32(bits, k) == (k < count) }
-  claim bits.count_ones() == count
 }

@@ -64,8 +64,6 @@ proof fn clears_stay_inside(placed: [PlacedTree], i: Int, apple: [F32], cell: Ce
   require are_placed(placed), 0 <= i < placed.size
   require cell.lane == placed[i].place.lane, placed[i].place.start <= cell.at() < end_of(placed[i])
   claim sieves.any_tree_clears(placed, apple, cell) == placed[i].clears(apple, cell)
-
-  prove every j in 0..placed.size { j == i or not placed[j].clears(apple, cell) }
 }
 
 proof fn masks_have_leads(section: Section, apple: [F32], cleared: Rows) {

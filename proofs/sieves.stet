@@ -341,19 +341,10 @@ proof fn step_down(
   claim after.have_rights(top, levels)
   claim are_shared_fairly(after.routes[top..], first_own, after.row_count, levels)
 
-  prove after.has_routes() and after.keeps(before)
-  prove every cell: Cell { has(rights, cell) == is_right_above(levels, n + 1, cell) }
   prove every cell: Cell {
     has(changed, cell)
       or (is_right_above(levels, n + 1, cell) == is_right_above(levels, n, cell)
         and is_left_below(levels, n + 1, cell) == is_left_below(levels, n, cell))
-  }
-
-  prove every cell: Cell {
-    cell.row >= after.row_count
-      or after.step_clears(top + n + 1, cell) == is_right_above(levels, n + 1, cell)
-  } by {
-    prove before.step_clears(top + n, cell) == is_right_above(levels, n, cell)
   }
 }
 
@@ -393,16 +384,6 @@ proof fn row_is_added(
   }
 
   claim are_added(first, after, route, r + 1, added)
-
-  prove every entry in 0..after.size {
-    every cell: Cell {
-      entry_has(after, entry, cell)
-        == (entry_has(before, entry, cell)
-          or (route[r / 2] == entry
-            and r % 2 == cell.row % 2
-            and has(added, Cell { ..cell, row: r })))
-    }
-  }
 }
 
 proof fn step_up(
@@ -426,30 +407,16 @@ proof fn step_up(
   claim after.has_routes() and after.keeps(earlier)
   claim after.have_lefts(top, levels, n)
 
-  route = before.routes[top + n]
-  prove route == before.routes[top..][n]
   prove every cell: Cell { has(lefts, cell) == is_left_below(levels, n, cell) }
-  prove every cell: Cell { not gets(0, cell, route, before.row_count, lefts) }
-  prove every entry in 0..earlier.clears.size {
-    every cell: Cell { not gets(entry, cell, route, before.row_count, lefts) }
-  }
 
-  prove every m in 0..levels.size + 1 {
-    every cell: Cell {
-      if cell.row < before.row_count {
-        gets(before.routes[top..][m][cell.row / 2], cell, route, before.row_count, lefts)
-          == (before.routes[top..][m][cell.row / 2] == route[cell.row / 2]
-            and is_left_below(levels, n, cell))
-      }
-    }
-  }
-
+  // The other steps that share one of step n's entries gain only their own left branches.
   prove every step in top..before.routes.size {
     every cell: Cell {
       if cell.row < before.row_count {
         after.step_clears(step, cell)
           == (before.step_clears(step, cell)
-            or (before.routes[top..][step - top][cell.row / 2] == route[cell.row / 2]
+            or (before.routes[top..][step - top][cell.row / 2]
+                == before.routes[top..][n][cell.row / 2]
               and is_left_below(levels, step - top, cell)))
       }
     }
@@ -483,11 +450,6 @@ proof fn rank_decides(
       if rank == 0 { :if_missing } else if i + 1 < rank { :right } else { :left },
       cell,
     )
-  } by {
-    prove every placed in levels[i] {
-      walk.goes_left(placed.split.question, apple)
-        == if rank == 0 { placed.split.question.missing_goes_left } else { i + 1 < rank }
-    }
   }
 }
 
@@ -523,10 +485,6 @@ proof fn ladder_is_added(
     }
   }
 
-  prove every cell: Cell {
-    after.step_clears(first_step, cell) == middle.step_clears(first_step, cell)
-  }
-
   prove every apple: List<F32> {
     every cell: Cell {
       cell.row >= after.row_count
@@ -534,13 +492,6 @@ proof fn ladder_is_added(
     }
   } by {
     rank_decides(levels, measurement, thresholds, apple, cell)
-  }
-
-  prove every apple: List<F32> {
-    every cell: Cell {
-      after.rules_out(apple, cell)
-        == (before.rules_out(apple, cell) or after.step_clears(added.step(apple), cell))
-    }
   }
 }
 
