@@ -56,6 +56,7 @@ type Comparison {
 // This has the leaves that are cleared by the splits that send it right instead.
 type Detour { page: Size, slot: Slot, clears: Masks = [0; lanes] }
 
+// Puts the trees in blocks, in order.
 pub fn lay_out(forest: [Tree]) -> List<Block> {
   proved require every tree in forest { walk.leaf_count(tree) <= 32 }
   claim identical(result.flat_map(block => block.trees), forest)
@@ -193,6 +194,7 @@ fn leaves_between(first: Size, end: Size) -> u32 {
   (u32(1) << end) - (u32(1) << first)
 }
 
+// Returns each tree's mask of the leaves that survive. Only the claims read `_apple`.
 inline fn Block.survivors(self, pages: [Page], has_missing: Bool, _apple: [F32]) -> Masks {
   proved require every tree in @trees { walk.measurements_needed(tree) <= pages.size * page_size }
   proved require holds_apple(pages, _apple) and has_missing == _apple.any(value => value.is_nan())

@@ -4,6 +4,7 @@ import ./trees { Forest, Question, Tree, is_sound }
 
 pub type Words = List<List<u8>>
 
+// The text is a good model, and this is its forest.
 pub spec fn is_model(text: Str, forest: Forest) -> Bool {
   spell(statements(text.lines()), forest) and is_allowed(forest)
 }
@@ -80,7 +81,7 @@ pub spec fn asks(words: Words, question: Question, measurements: [Text]) -> Bool
     and words[4..] == if question.missing_goes_left { ["or", "missing"] } else { [] }
 }
 
-// No text that a program can hold is longer than this.
+// A proof's words can be of any size, but none that a program holds is over this limit.
 pub spec fn number_in(word: [u8]) -> F32? {
   if word.size <= 1 << 48 { word.to_f32() } else { none }
 }

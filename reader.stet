@@ -1,4 +1,6 @@
 // Reads and checks a model's text. README.md describes the format.
+part proofs/reader
+
 import ./format
 import ./trees { Forest, Question, Tree, is_sound }
 
@@ -90,10 +92,6 @@ pub fn read_forest(text: Str) -> Forest fails ModelError {
 // Gives each name its place in the line that listed it.
 type Names = Map<Text, Size>
 
-spec fn are_in_order(names: Names) -> Bool {
-  every name, place in names { names.keys().get(place) == name }
-}
-
 fn read_names(edit lines: Lines, keyword: Str) -> Names fails ModelError {
   claim if succeeds {
     result.size > 0 and every _, place in result { place < result.size }
@@ -139,9 +137,9 @@ fn read_tree(edit lines: Lines, measurements: Names, grades: Names, levels: Leve
     fails ModelError {
   proved require every _, place in measurements { place < measurements.size }
   proved require every _, place in grades { place < grades.size }
+  proved require are_in_order(measurements) and are_in_order(grades)
   claim if succeeds { is_sound(result, levels, measurements.size, grades.size) }
   claim lines.all.size - lines.done <= old (lines.all.size - lines.done)
-  proved require are_in_order(measurements) and are_in_order(grades)
   claim lines.all == old lines.all
   claim if succeeds {
     lines.position() == (old lines).position() + format.tree_line_count(result)
@@ -154,6 +152,7 @@ fn read_tree(edit lines: Lines, measurements: Names, grades: Names, levels: Leve
       )
   }
 
+  // It accepts any good tree that's written here.
   claim every written: Tree {
     if format.have_tree(
       lines.statements(),
@@ -196,48 +195,6 @@ fn read_threshold(word: Str) -> F32? {
 }
 
 type Lines { all: List<Str>, done: Size } where done <= all.size
-
-spec fn Lines.statements(self) -> List<format.Words> { format.statements(@all) }
-
-// How many statements have been read.
-spec fn Lines.position(self) -> Int { format.statements(@all[..@done]).size }
-
-spec fn Lines.has_read(self, earlier: Lines, words: [Str]) -> Bool {
-  @position() == earlier.position() + 1
-    and @statements().get(earlier.position()) is some(statement)
-    and statement == words.map(word => word.bytes)
-}
-
-proof fn next_tree_or_end(lines: [format.Words], done: [Tree]) {
-  spec at = 3 + format.line_count(done)
-
-  claim every written: Forest {
-    if format.spell(lines, written)
-        and done.size <= written.trees.size
-        and identical(done, written.trees[..done.size]) {
-      if done.size == written.trees.size {
-        at == lines.size - 1 and format.is_line(lines, at, "end")
-      } else {
-        format.is_line(lines, at, "tree")
-          and format.have_tree(
-            lines,
-            at + 1,
-            written.trees[done.size],
-            written.measurements,
-            written.grades,
-          )
-      }
-    }
-  }
-}
-
-proof fn statements_join(lines: [Str], at: Int) {
-  require 0 <= at <= lines.size
-  claim format.statements(lines) == format.statements(lines[..at]) + format.statements(lines[at..])
-  decreases at
-
-  if at > 0 { statements_join(lines[1..], at - 1) }
-}
 
 // Returns the words of the next line that isn't blank or a comment.
 fn Lines.next_if_any(edit self) -> List<Str>? {

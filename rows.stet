@@ -93,7 +93,7 @@ pub fn mark(edit rows: Rows, place: Place, bits: u32) {
 
 // Turns each mask's cleared bits into its leftmost survivor. `starts` has each mask's bit 0, and
 // adding that carries through the cleared bits to the first one that isn't. Every mask has a
-// survivor, so no carry reaches the next mask.
+// survivor, so no carry reaches the next mask. Only the claims read `leads`.
 pub inline fn keep_leftmost(
   edit masks: Rows,
   starts: Rows,

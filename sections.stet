@@ -19,7 +19,7 @@ const count_bits = word_bits / ballot_size
 
 // As many trees as are evaluated together.
 pub type Section {
-  placed: ProofOnly<List<PlacedTree>>,
+  placed: ProofOnly<List<PlacedTree>>,  // Only claims need these.
   starts: Rows,
   sieve: Sieve,
   tree_count: Size,
@@ -185,6 +185,7 @@ pub simd fn tally(sections: [Section], grade_count: Size, apple: [F32]) -> List<
   votes
 }
 
+// Adds the votes of this section's trees to a tally.
 inline fn Section.add_votes(self, apple: [F32], edit votes: [Int]) {
   proved require @can_grade(apple.size, votes.size)
     and every count in votes { 0 <= count <= 1 << 56 }

@@ -11,7 +11,7 @@ import ./trees { Tree }
 import ./walk
 
 // A split adds at most three entries to `clears` for each of the two pairs that its tree may be in,
-// so a u16 can number the entries for this many.
+// so a u16 can number the entries for this many. `Sieve.new` is proved to stay within that.
 pub const max_splits = 10_000
 
 // An apple climbs this many ladders before it clears any leaves, so that their waits overlap.
@@ -110,6 +110,7 @@ pub fn Sieve.new(placed: [PlacedTree], row_count: Size) -> Sieve {
   sieve
 }
 
+// Gathers the splits that ask about each measurement.
 fn by_measurement(placed: [PlacedTree]) -> Map<Size, List<PlacedSplit>> {
   proved require every tree in placed { tree.is_inside() }
   claim filed_count(result) == split_count(placed)
@@ -250,7 +251,8 @@ fn Sieve.add_rights(edit self, levels: [[PlacedSplit]], asked: Rows) {
 }
 
 // On the way back up, it gets the left branches of the levels below it. Steps that share an entry
-// have no split of that pair between them, so they agree on what's added to it.
+// have no split of that pair between them, so they agree on what's added to it. `earlier` is the
+// sieve before these steps were added, whose entries have to stay as they were.
 fn Sieve.add_lefts(edit self, levels: [[PlacedSplit]], top: Size, earlier: ProofOnly<Sieve>) {
   proved require @has_routes()
     and @keeps(earlier)
@@ -382,6 +384,7 @@ pub inline fn Sieve.ruled_out(self, apple: [F32]) -> Rows {
   masks
 }
 
+// Adds the bits that a step clears to the masks.
 inline fn Sieve.follow(self, step: Int, edit masks: Rows) {
   proved require @has_routes() and 0 <= step < @routes.size
   claim every cell: Cell {
