@@ -66,6 +66,7 @@ pub type Model {
 // Reads and checks a model's text, whose format is in README.md.
 pub fn Model.load(text: Str) -> Model fails ModelError {
   claim never panics except ["deep recursion"]
+  claim terminates
 
   // Every good model loads, and one that loads is the whole text, as it's written.
   claim every written: Forest {
@@ -112,6 +113,7 @@ pub fn Model.load(text: Str) -> Model fails ModelError {
 // Returns the grade that the most trees vote for, or the worst of those that are tied.
 pub fn Model.grade(self, apple: [F32]) -> Verdict fails WrongCount {
   claim never panics
+  claim terminates
   claim fails == (apple.size != @measurements.size)
   claim if fails count {
     count.needed == @measurements.size and count.given == apple.size
@@ -141,6 +143,7 @@ pub fn Model.grade(self, apple: [F32]) -> Verdict fails WrongCount {
 // with the first such, and grades none.
 pub fn Model.grade_batch(self, apples: [List<F32>]) -> List<Verdict> fails BadApple {
   claim never panics
+  claim terminates
   claim fails == apples.any(apple => apple.size != @measurements.size)
   claim if succeeds { result.size == apples.size }
 
@@ -175,6 +178,7 @@ pub fn Model.grade_batch(self, apples: [List<F32>]) -> List<Verdict> fails BadAp
 // `vote` lines.
 pub fn Model.leaves(self, apple: [F32]) -> List<Int> fails WrongCount {
   claim never panics
+  claim terminates
   claim fails == (apple.size != @measurements.size)
   claim if fails count {
     count.needed == @measurements.size and count.given == apple.size

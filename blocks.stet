@@ -57,7 +57,7 @@ type Comparison {
 type Detour { page: Size, slot: Slot, clears: Masks = [0; lanes] }
 
 // Puts the trees in blocks, in order.
-pub fn lay_out(forest: [Tree]) -> List<Block> {
+internal fn lay_out(forest: [Tree]) -> List<Block> {
   proved require every tree in forest { walk.leaf_count(tree) <= 32 }
   claim identical(result.flat_map(block => block.trees), forest)
 
@@ -242,7 +242,7 @@ inline fn Block.survivors(self, pages: [Page], has_missing: Bool, _apple: [F32])
 }
 
 // Returns the leaf that each tree selects, counted from the left.
-pub simd fn leaves(blocks: [Block], apple: [F32]) -> List<Int> {
+internal simd fn leaves(blocks: [Block], apple: [F32]) -> List<Int> {
   proved require every block in blocks {
     every tree in block.trees { walk.measurements_needed(tree) <= apple.size }
   }

@@ -71,7 +71,7 @@ pub fn Ladders.count(self) -> Size { @ladders.size }
 pub fn Ladders.step_count(self) -> Int { @rungs.size * rung_size }
 
 // The thresholds go from the highest to the lowest.
-pub fn Ladders.add(edit self, measurement: Size, thresholds: [F32]) {
+internal fn Ladders.add(edit self, measurement: Size, thresholds: [F32]) {
   require thresholds.size <= max_thresholds
   proved require go_down(thresholds) and @step_count() < 1 << 32
   claim identical(
@@ -116,7 +116,7 @@ pub fn Ladders.add(edit self, measurement: Size, thresholds: [F32]) {
 }
 
 // Returns the step that an apple reaches on one of the ladders.
-pub inline fn Ladders.climb(self, which: Size, apple: [F32]) -> Int {
+internal inline fn Ladders.climb(self, which: Size, apple: [F32]) -> Int {
   require which < @ladders.size
   proved require @listings()[which].measurement < apple.size
   claim result == @listings()[which].step(apple)

@@ -60,7 +60,7 @@ pub spec fn Outline.stays_within(self, tree: Tree, first_split: Int, first_bit: 
   }) and every bit, grade in @grades { bit < first_bit or grade < walk.grades_needed(tree) }
 }
 
-pub fn Outline.new(tree: Tree) -> Outline {
+internal fn Outline.new(tree: Tree) -> Outline {
   proved require walk.leaf_count(tree) <= 32
   claim result.stays_within(tree, 0, 0) and result.splits.size < 32
   claim result.is_bounded() and result.grades.size > 0

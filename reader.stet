@@ -198,9 +198,11 @@ type Lines { all: List<Str>, done: Size } where done <= all.size
 
 // Returns the words of the next line that isn't blank or a comment.
 fn Lines.next_if_any(edit self) -> List<Str>? {
-  claim @all == old @all and @done >= old @done
+  claim @all.size == old @all.size and @done >= old @done
+  claim if result is not none { @done > old @done }
+  claim @all == old @all
   claim if result is some(words) {
-    @done > old @done and @has_read(old self, words)
+    @has_read(old self, words)
   } else {
     (old self).position() == @statements().size
   }
@@ -218,9 +220,11 @@ fn Lines.next_if_any(edit self) -> List<Str>? {
 }
 
 fn Lines.next(edit self) -> List<Str> fails ModelError {
-  claim @all == old @all and @done >= old @done
+  claim @all.size == old @all.size and @done >= old @done
+  claim if succeeds { @done > old @done }
+  claim @all == old @all
   claim if succeeds {
-    @done > old @done and @has_read(old self, result)
+    @has_read(old self, result)
   } else {
     (old self).position() == @statements().size
   }

@@ -73,7 +73,7 @@ pub spec fn survives_at(leads: [Lead], lane: Int, at: Int) -> Bool {
 }
 
 // Sets these bits of the mask that's at a place.
-pub fn mark(edit rows: Rows, place: Place, bits: u32) {
+internal fn mark(edit rows: Rows, place: Place, bits: u32) {
   proved require place.has_room_for(bits)
   claim every r in 0..max_rows {
     0 <= r - place.start / word_bits <= 1 or rows[r] == (old rows)[r]
@@ -94,7 +94,7 @@ pub fn mark(edit rows: Rows, place: Place, bits: u32) {
 // Turns each mask's cleared bits into its leftmost survivor. `starts` has each mask's bit 0, and
 // adding that carries through the cleared bits to the first one that isn't. Every mask has a
 // survivor, so no carry reaches the next mask. Only the claims read `leads`.
-pub inline fn keep_leftmost(
+internal inline fn keep_leftmost(
   edit masks: Rows,
   starts: Rows,
   row_count: Size,
@@ -110,7 +110,14 @@ pub inline fn keep_leftmost(
     // A lane carries into a row just when a mask's lead straddles it and the row before.
     invariant every k in 0..lanes { carries[k] == Int(is_carried(leads, k, r * word_bits)) }
 
+    // The rows above are finished, and the rest are untouched. The prover can do without being told
+    // that here, but not in a program that uses the package.
+    invariant every q in 0..r {
+      every k in 0..lanes { has_survivors(masks[q][k], leads, q, k) }
+    } and every q in r..max_rows { masks[q] == (old masks)[q] }
+
     if r >= row_count { break }
+    spec before = masks
     for k in 0..lanes {
       invariant every j in 0..lanes {
         carries[j] == Int(is_carried(leads, j, (r + Int(j < k)) * word_bits))
@@ -118,6 +125,9 @@ pub inline fn keep_leftmost(
 
       invariant every j in 0..k { has_survivors(masks[r][j], leads, r, j) }
       invariant every j in k..lanes { masks[r][j] == (old masks)[r][j] }
+
+      // The other rows stay as they are.
+      invariant every q in 0..max_rows { q == r or masks[q] == before[q] }
 
       proof word_step(leads, old masks, starts, row_count, r, k, carries[k])
       cleared = masks[r][k]

@@ -55,7 +55,7 @@ type Ballot {
 }
 
 // Fills one section after another, by putting each tree in the lane that has the most room.
-pub fn lay_out(forest: [Tree], grade_count: Size) -> List<Section> {
+internal fn lay_out(forest: [Tree], grade_count: Size) -> List<Section> {
   proved require forest.size > 0 and every tree in forest { walk.leaf_count(tree) <= 32 }
   claim identical(trees_of(result), forest)
 
@@ -167,7 +167,7 @@ fn Ballot.new(grades: [Size], voters: Map<Size, Rows>, row_count: Size) -> Ballo
 }
 
 // Returns how many trees vote for each grade.
-pub simd fn tally(sections: [Section], grade_count: Size, apple: [F32]) -> List<Int> {
+internal simd fn tally(sections: [Section], grade_count: Size, apple: [F32]) -> List<Int> {
   proved require every section in sections { section.can_grade(apple.size, grade_count) }
   proved require trees_of(sections).size <= 1 << 56
   claim result.size == grade_count

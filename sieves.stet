@@ -77,7 +77,7 @@ pub spec fn Sieve.stands_for(self, placed: [PlacedTree]) -> Bool {
   }
 }
 
-pub fn Sieve.new(placed: [PlacedTree], row_count: Size) -> Sieve {
+internal fn Sieve.new(placed: [PlacedTree], row_count: Size) -> Sieve {
   proved require row_count <= max_rows
     and split_count(placed) <= max_splits
     and every tree in placed { tree.is_inside() }
@@ -349,7 +349,7 @@ inline fn add_row(edit row: Row, added: Row) {
 
 // The loops over rows have a fixed count and stop early, which keeps the masks in registers. Their
 // zeros are written out, since a named constant is loaded from memory.
-pub inline fn Sieve.ruled_out(self, apple: [F32]) -> Rows {
+internal inline fn Sieve.ruled_out(self, apple: [F32]) -> Rows {
   proved require @is_tidy() and every measurement: Size {
     if @asks(measurement) { measurement < apple.size }
   }
