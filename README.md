@@ -88,14 +88,27 @@ bench/packhouse.stet builds like the demo. It trains a model of 300 trees, 12 me
 It peaks at 12 MB, of which a batch's apples and verdicts are 7.6 MB. bench/main.stet times other shapes of model beside a plain walk. The package gains the most when many splits ask about each measurement. With thousands of measurements or grades, a plain walk is faster. Other processors haven't been timed.
 
 ## What's proved
-These hold for every call that returns:
-- A verdict's grade has the most votes in its tally, and every worse grade has fewer. Counting those votes is only tested.
-- An apple is refused exactly when it has the wrong number of measurements, and a batch exactly when it has such an apple. Any other batch gets as many verdicts as it has apples.
-- The reader only accepts a model that has a measurement, a grade and a tree, and whose trees are at most five splits deep, have finite thresholds, and refer only to measurements and grades that exist. That it accepts good models, and reads them as they're written, is only tested.
+These hold for every model and every apple. The claims are in applegrade.stet, and they're stated in terms of a plain walk (walk.stet) and the model format (format.stet).
+- **Leaves.** `model.leaves` returns the leaf that a plain walk reaches in each tree, even when a measurement is right on a threshold, infinite or missing.
+- **Votes.** A grade's count is the number of trees whose plain walk votes for it. So every tree votes exactly once, for the grade of the leaf that `model.leaves` returns.
+- **The grade** has the most votes, and every worse grade has fewer. At least one tree voted for it.
+- **Batches.** An apple gets the same verdict anywhere in any batch as it does alone.
+- **Refusals.** An apple is refused exactly when it has the wrong number of measurements, and a batch exactly when it has such an apple. The error gives the first one's position, and both counts.
+- **Loading.** A text loads exactly when all of it follows the model format, with finite thresholds and no tree deeper than `max_depth`. The model then has the names and the trees as they're written. So one that's malformed or cut short is refused.
+- **Every call ends, and none panics.** That covers every index, shift and size in the vector layout.
+
+The proofs stop here:
+- They take the standard library's word for how a text is split into lines and words, and which float a number stands for. They also rely on it for the order of a batch that cores share.
+- They're about the source code, and not the vector instructions that the compiler picks. They say nothing about time or memory, and leave out running out of memory, or of stack while loading recurses five levels deep.
+- Grading is proved to find each tree's vote, and not its very leaf, since leaves that vote alike may share a bit.
+- There's no checksum, so a model with a changed digit is just another good model.
+
+The lemmas are in proofs/. A program that uses the package doesn't have to prove any of this again, though `stet prove deps` will. Some guards that the proofs rule out are still compiled in.
 
 ## What's only tested
-- Each tree selects the leaf that a plain walk reaches, and votes once for that leaf's grade. Leaves and votes come from separate code, and each is tested.
-- An apple gets the same verdict alone as in any batch.
-- A model that's cut short, or has lost or repeated a line, is refused. There's no checksum, so a changed digit goes unnoticed.
+- Which line and problem a refused model reports, and the wording of errors.
+- That `max_depth` is five, and that line endings and a byte order mark make no difference.
+- That optimized builds give the same answers. test/full_size.sh checks 50,000 apples, with the processor's own vector instructions and on several cores.
+- That the example above releases and prints what's shown (test/readme_example.sh).
 
-The plain walk is testing/plain.stet, which shares no code with the package. The two are compared on generated models, with measurements that are on a threshold, one float to either side, infinite or missing. test/full_size.sh repeats that on 50,000 apples, with the processor's own vector instructions and on several cores. The indexes and shifts that lay out and evaluate the trees are checked at run time where they aren't proved.
+The tests have a plain walk of their own, testing/plain.stet, which shares no code with the package or its claims. The two are compared on generated models, with measurements that are on a threshold, one float to either side, infinite or missing. That would also catch a slip that walk.stet or format.stet shared with the code.
