@@ -95,7 +95,7 @@ These hold for every model and every apple. The claims are in applegrade.stet, a
 - **Batches.** An apple gets the same verdict anywhere in any batch as it does alone.
 - **Refusals.** An apple is refused exactly when it has the wrong number of measurements, and a batch exactly when it has such an apple. The error gives the first one's position, and both counts.
 - **Loading.** A text loads exactly when all of it follows the model format, with finite thresholds and no tree deeper than `max_depth`. The model then has the names and the trees as they're written. So one that's malformed or cut short is refused.
-- **Every call ends, and none panics.** That covers every index, shift and size in the vector layout.
+- **No crashes.** Each call in the table above ends, and never panics. That covers every index, shift and size in the vector layout.
 
 The proofs stop here:
 - They take the standard library's word for how a text is split into lines and words, and which float a number stands for. They also rely on it for the order of a batch that cores share.
