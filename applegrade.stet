@@ -198,7 +198,8 @@ fn Model.check_count(self, apple: [F32]) fails WrongCount {
 }
 
 fn Model.verdict(self, apple: [F32]) -> Verdict {
-  proved require apple.size == @measurements.size
+  // A user's release couldn't meet a `proved require` inside `grade_batch`'s closures.
+  require apple.size == @measurements.size
   claim @is_tally(result.votes, apple) and result.follows_its_votes()
 
   votes = sections.tally(@sections, @grades.size, apple)
