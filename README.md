@@ -109,6 +109,6 @@ The lemmas are in proofs/. A program that uses the package doesn't have to prove
 - Which line and problem a refused model reports, and the wording of errors.
 - That `max_depth` is five, and that line endings and a byte order mark make no difference.
 - That optimized builds give the same answers. test/full_size.sh checks 50,000 apples, with the processor's own vector instructions and on several cores.
-- That the example above releases and prints what's shown (test/readme_example.sh).
+- That the example above releases and prints what's shown (slow/readme_example.sh).
 
 The tests have a plain walk of their own, testing/plain.stet, which shares no code with the package or its claims. The two are compared on generated models, with measurements that are on a threshold, one float to either side, infinite or missing. That would also catch a slip that walk.stet or format.stet shared with the code.

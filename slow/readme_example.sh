@@ -3,6 +3,7 @@
 # any `proved require` on one of the package's `pub` functions, and all that it rests on, which is
 # slow and may fail there. So those functions are `internal`.
 set -e
+cd "$(dirname "$0")/.."
 
 block() { sed -n "/^\`\`\`$1\$/,/^\`\`\`\$/p" README.md | sed '1d;$d'; }
 
