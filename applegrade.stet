@@ -123,6 +123,9 @@ pub fn Model.grade(self, apple: [F32]) -> Verdict fails WrongCount {
     @is_tally(result.votes, apple) and result.follows_its_votes()
   }
 
+  // This follows from the claim above, but is short enough to prove a user's indexes.
+  claim if succeeds { result.grade < result.votes.size == @grades.size }
+
   // No vote is lost or made up, and no apple is given a grade that no tree chose.
   claim if succeeds {
     result.votes.sum() == @tree_count and every count in result.votes { count >= 0 }
@@ -200,6 +203,7 @@ fn Model.check_count(self, apple: [F32]) fails WrongCount {
 fn Model.verdict(self, apple: [F32]) -> Verdict {
   // A user's release couldn't meet a `proved require` inside `grade_batch`'s closures.
   require apple.size == @measurements.size
+  claim result.grade < result.votes.size == @grades.size
   claim @is_tally(result.votes, apple) and result.follows_its_votes()
 
   votes = sections.tally(@sections, @grades.size, apple)
