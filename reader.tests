@@ -44,6 +44,11 @@ test "line endings, tabs and a byte order mark make no difference" {
   expect read_forest(text) == read_forest(sample)
 }
 
+test "a comment that ends with a lone CR doesn't hide the trees after it" {
+  expect refusal(with_tree("vote fancy\n# Two more.\rtree\rvote cull\rtree\rvote cull"))
+    == "line 6: expected a line that ends with LF or CR LF"
+}
+
 test "a model that's cut off anywhere is refused" {
   for size in 0..sample.size { expect read_forest(sample[..size]) fails ModelError { .. } }
 }
