@@ -6,7 +6,14 @@ pub type Words = List<List<u8>>
 
 // The text is a good model, and this is its forest.
 pub spec fn is_model(text: Str, forest: Forest) -> Bool {
-  spell(statements(text.lines()), forest) and is_allowed(forest)
+  are_single(text.lines()) and spell(statements(text.lines()), forest) and is_allowed(forest)
+}
+
+// No editor would show one of these lines as two. The characters are Unicode's line breaks.
+pub spec fn are_single(lines: [Str]) -> Bool {
+  every line in lines {
+    every c in line.trim().char_list() { c is not '\n'..='\r' | '\u{85}' | '\u{2028}' | '\u{2029}' }
+  }
 }
 
 // The words of each line that isn't blank or a comment.

@@ -49,6 +49,23 @@ test "a comment that ends with a lone CR doesn't hide the trees after it" {
     == "line 6: expected a line that ends with LF or CR LF"
 }
 
+test "no kind of line break, on any run of lines, turns a model into another one" {
+  ending = each("\r", "\u{b}", "\u{c}", "\u{85}", "\u{2028}", "\u{2029}")
+  lines = sample.replace("tree\n", "# A tree.\ntree\n").replace("\n\n", "\n").lines()
+  for first in 0..lines.size {
+    for end in first + 2..=lines.size {
+      before = lines[..first].map(line => "{line}\n").join("")
+      text = "{before}{lines[first..end].join(ending)}\n{lines[end..].join("\n")}"
+      expect refusal(text) == "line {first + 1}: expected a line that ends with LF or CR LF"
+    }
+  }
+}
+
+test "a spare CR or form feed beside a line ending hides nothing, and is allowed" {
+  ending = each("\r\r\n", "\n\r", "\n\u{c}\n")
+  expect read_forest(sample.replace("\n", ending) + "\r") == read_forest(sample)
+}
+
 test "a model that's cut off anywhere is refused" {
   for size in 0..sample.size { expect read_forest(sample[..size]) fails ModelError { .. } }
 }
