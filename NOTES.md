@@ -20,6 +20,8 @@
 ## Other rules
 - An infinite measurement isn't missing. It's compared like any other number, and -0 equals 0.
 - Names are case-sensitive, and a measurement or a grade that no tree uses is allowed.
-- A model's lines may end with LF or CR LF, and it may start with a byte order mark.
-- Loading reports only the first problem. A model that's cut short is reported at its last line.
+- A model may start with a byte order mark. A spare CR or form feed at either end of a line is
+  ignored.
+- Loading reports only one problem: the first stray line break, or else the first of any other kind.
+  A model that's cut short is reported at its last line.
 - An empty batch gets an empty list of verdicts.

@@ -61,7 +61,7 @@ A model is text, like the one above. It has these lines, in this order:
 4. One or more trees, each after a line that says `tree`. A tree is either `vote GRADE`, or `if MEASUREMENT <= NUMBER`, a tree, `else` and another tree.
 5. `end`, so that a file that was cut short can't pass for a smaller model.
 
-Indentation, blank lines and lines that start with `#` are ignored.
+Indentation, blank lines and lines that start with `#` are ignored. Lines end with LF or CR LF. A model is refused if it has any other line break inside a line, such as a lone CR.
 
 ## The rules
 - **Depth.** A path may have at most five splits, so a tree has at most 32 leaves. Any number of trees, measurements and grades is allowed.
@@ -77,7 +77,7 @@ Each tree has a bit mask of its possible leaves. Comparisons clear the leaves th
 
 `model.leaves` has to tell every leaf apart, so it has its own smaller and slower layout, with a tree in each of 16 lanes (blocks.stet).
 
-bench/packhouse.stet builds like the demo. It trains a model of 300 trees, 12 measurements and 5 grades, which loads in 6 ms and takes about 1 MB. These are its times on a 2.1 GHz Xeon, where they vary by a fifth from run to run:
+bench/packhouse.stet builds like the demo. It trains a model of 300 trees, 12 measurements and 5 grades, which loads in 7 ms and takes about 1 MB. These are its times on a 2.1 GHz Xeon, where they vary by a fifth from run to run:
 
 | | AVX-512 | AVX2 |
 |-|-:|-:|
@@ -107,7 +107,7 @@ The lemmas are in proofs/. A program that uses the package doesn't have to prove
 
 ## What's only tested
 - Which line and problem a refused model reports, and the wording of errors.
-- That `max_depth` is five, and that line endings and a byte order mark make no difference.
+- That `max_depth` is five, and that CR LF and a byte order mark make no difference.
 - That optimized builds give the same answers. test/full_size.sh checks 50,000 apples, with the processor's own vector instructions and on several cores.
 - That the example above releases and prints what's shown (slow/readme_example.sh).
 

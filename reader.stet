@@ -47,15 +47,15 @@ pub fn read_forest(text: Str) -> Forest fails ModelError {
 
   // It has all of the text, as it's written. So a model that's cut short is never half loaded.
   claim if succeeds { format.spell(format.statements(text.lines()), result) }
+  claim if succeeds { format.are_single(text.lines()) }
 
   // It accepts every good model.
   claim every written: Forest {
-    if format.spell(format.statements(text.lines()), written) and format.is_allowed(written) {
-      succeeds
-    }
+    if format.is_model(text, written) { succeeds }
   }
 
   var lines = Lines { all: text.lines(), done: 0 }
+  check_endings(lines.all)
   if lines.next() is not ["apple-model", "1"] { fail lines.error(:expected("`apple-model 1`")) }
   measurements = read_names(edit lines, "measurements")
   grades = read_names(edit lines, "grades")
@@ -87,6 +87,19 @@ pub fn read_forest(text: Str) -> Forest fails ModelError {
 
   if lines.next_if_any() is not none { fail lines.error(:text_after_end) }
   Forest { measurements: measurements.keys(), grades: grades.keys(), trees: forest }
+}
+
+// A line that ended any other way would run on into the next, so a comment could hide whole trees.
+fn check_endings(lines: [Str]) fails ModelError {
+  claim succeeds == format.are_single(lines)
+
+  for at, line in lines {
+    for c in line.trim().chars {
+      if c is '\n'..='\r' | '\u{85}' | '\u{2028}' | '\u{2029}' {
+        fail ModelError { line: at + 1, problem: :expected("a line that ends with LF or CR LF") }
+      }
+    }
+  }
 }
 
 // Gives each name its place in the line that listed it.
