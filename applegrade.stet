@@ -21,6 +21,13 @@ pub const max_depth = trees.max_depth
 // Stands for a measurement that wasn't taken. Any NaN means the same.
 pub const missing: F32 = F32.nan()
 
+// Whatever a split's threshold, `missing` goes left just if the split says `or missing`.
+claim every question: trees.Question {
+  if question.measurement == 0 {
+    walk.goes_left(question, [missing]) == question.missing_goes_left
+  }
+}
+
 // A batch with fewer votes than this to count is done before other cores could help.
 const votes_worth_sharing = 30_000
 
