@@ -7,6 +7,9 @@
 - **May leaves that vote alike share a bit of their tree's mask?** The spec has each tree select its
   exact leaf. Today `Model.leaves` does, while grading only narrows a tree down to a group of leaves
   that has that one and votes as it does. Every grade and tally is the same either way.
+- **Should a comment be allowed at the end of a line?** Today it isn't, so that a grade can be called
+  `#1`. But `grades cull fancy # worst first` then loads with five grades. A `#` that stands alone
+  could be refused instead, or start a comment.
 
 ## Rules that must always hold
 1. Each tree picks the leaf that I'd reach by walking its branches by hand, even when a measurement

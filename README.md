@@ -61,7 +61,7 @@ A model is text, like the one above. It has these lines, in this order:
 4. One or more trees, each after a line that says `tree`. A tree is either `vote GRADE`, or `if MEASUREMENT <= NUMBER`, a tree, `else` and another tree.
 5. `end`, so that a file that was cut short can't pass for a smaller model.
 
-Indentation, blank lines and lines that start with `#` are ignored. Lines end with LF or CR LF. A model is refused if it has any other line break inside a line, such as a lone CR.
+Indentation, blank lines and lines that start with `#` are ignored. Anywhere else a `#` is part of a word, so `#1` can be a grade, and a comment needs a line of its own. Lines end with LF or CR LF. A model is refused if it has any other line break inside a line, such as a lone CR.
 
 ## The rules
 - **Depth.** A path may have at most five splits, so a tree has at most 32 leaves. Any number of trees, measurements and grades is allowed.

@@ -80,6 +80,21 @@ test "a model that has lost or repeated a line is refused" {
   }
 }
 
+test "a damaged line is reported by its number, which counts blank lines and comments" {
+  ending = each("\n", "\r\n")
+  for at in 0..sample.lines().size {
+    var lines = sample.lines()
+    lines[at] = "bruised"
+    expect refusal(lines.join(ending)).starts_with("line {at + 1}: expected `")
+  }
+}
+
+test "a # only starts a comment at the start of a line" {
+  text = with_tree("vote #1").replace("fancy", "#1 # best")
+  expect read_forest(text).grades == ["cull", "#1", "#", "best"]
+  expect read_forest(with_tree("vote cull # bruised")) fails ModelError { line: 5, .. }
+}
+
 test "a tree may be five splits deep on either side, and no deeper" {
   left = "if weight <= 1\n"
   right = "if weight <= 1\nvote cull\nelse\n"
