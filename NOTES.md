@@ -6,7 +6,8 @@
   sorter that would rather send it round again has to look for that before it asks for a grade.
 - **May leaves that vote alike share a bit of their tree's mask?** The spec has each tree select its
   exact leaf. Today `Model.leaves` does, while grading only narrows a tree down to a group of leaves
-  that has that one and votes as it does. Every grade and tally is the same either way.
+  that has that one and votes as it does. Every grade and tally is the same either way. With a bit
+  for every leaf, grading takes about a quarter longer with AVX-512, and half as long again with AVX2.
 - **Should a comment be allowed at the end of a line?** Today it isn't, so that a grade can be called
   `#1`. But `grades cull fancy # worst first` then loads with five grades. A `#` that stands alone
   could be refused instead, or start a comment.
