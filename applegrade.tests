@@ -51,6 +51,85 @@ test "a bad model is refused with its line" {
   }
 }
 
+const one_split = """
+  apple-model 1
+  measurements weight blemish
+  grades cull fancy
+  tree
+  if weight <= 120
+  vote cull
+  else
+  vote fancy
+  end
+  """
+
+test "a comment after the measurements adds none" {
+  model = Model.load(one_split.replace("blemish", "blemish # grams"))
+  expect model.measurements == ["weight", "blemish"]
+  expect model.grade([180.0, 5.0]) == Verdict { grade: 1, votes: [0, 1] }
+  expect model.grade([180.0, 5.0, 0.0, 0.0]) fails WrongCount { needed: 2, given: 4 }
+}
+
+test "a comment after the grades adds none" {
+  model = Model.load(one_split.replace("cull fancy", "cull fancy # worst first"))
+  expect model.grades == ["cull", "fancy"]
+  expect model.grade([180.0, 5.0]).votes == [0, 1]
+}
+
+test "a grade that's commented out is retired" {
+  text = one_split.replace("cull fancy", "cull fancy # juice").replace("vote fancy", "vote juice")
+  expect Model.load(text) fails ModelError { line: 8, problem: :unknown_grade("juice") }
+}
+
+test "every line may end with a comment" {
+  ending = each(" # note\n", "\t#\r\n")
+  model = Model.load(one_split.replace("\n", ending) + ending)
+  expect model.grades == ["cull", "fancy"]
+  expect model.grade([120.0, 5.0]) == Verdict { grade: 0, votes: [1, 0] }
+  expect model.leaves([120.0, 5.0]) == [0]
+  expect model.grade([121.0, 5.0]) == Verdict { grade: 1, votes: [0, 1] }
+  expect model.leaves([121.0, 5.0]) == [1]
+}
+
+test "`or missing` counts before a comment, and not inside one" {
+  inside = Model.load(one_split.replace("120", "120 # or missing"))
+  before = Model.load(one_split.replace("120", "120 or missing # no reading"))
+  expect inside.grade([missing, 5.0]).grade == 1
+  expect before.grade([missing, 5.0]).grade == 0
+}
+
+test "#1 is a grade, even beside a comment" {
+  text = one_split.replace("cull fancy", "cull #1 # best last")
+  model = Model.load(text.replace("vote fancy", "vote #1 # sound"))
+  expect model.grades == ["cull", "#1"]
+  expect model.grade([180.0, 5.0]) == Verdict { grade: 1, votes: [0, 1] }
+}
+
+test "what's before a comment has to be a good line by itself" {
+  expect Model.load(one_split.replace("grades", "grades #")) fails ModelError {
+    line: 3,
+    problem: :expected("`grades` and at least one name"),
+  }
+
+  expect Model.load(one_split.replace("vote fancy", "vote # fancy")) fails ModelError {
+    line: 8,
+    problem: :expected("`vote GRADE` or `if MEASUREMENT <= NUMBER [or missing]`"),
+  }
+}
+
+test "an `end` inside a comment doesn't end a model" {
+  text = one_split.replace("\nend", " # end")
+  expect Model.load(text) fails ModelError { line: 8, problem: :cut_short }
+}
+
+test "a stray line break is refused inside a comment at the end of a line" {
+  text = one_split.replace("vote fancy", "vote fancy # one more\rtree\rvote cull")
+  expect Model.load(text) fails ModelError {
+    line: 8,
+    problem: :expected("a line that ends with LF or CR LF"),
+  }
+}
+
 test "a measurement on a threshold goes left, and the next float goes right" {
   model = Model.load(small)
   expect model.leaves([120.1, 40.0]) == [0, 1, 0]
