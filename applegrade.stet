@@ -88,6 +88,11 @@ pub fn Model.load(text: Str) -> Model fails ModelError {
     })
   }
 
+  // A list of names never runs on into a comment.
+  claim if succeeds {
+    not result.measurements.has("#") and not result.grades.has("#")
+  }
+
   // A model is refused just when the reader refuses it, and otherwise has all that was read.
   claim if reader.read_forest(text) fails error { fails refusal and refusal == error }
   claim if reader.read_forest(text) returns written {

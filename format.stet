@@ -16,14 +16,21 @@ pub spec fn are_single(lines: [Str]) -> Bool {
   }
 }
 
-// The words of each line that isn't blank or a comment.
+// The words of each line that isn't blank or a comment, without any comment at its end.
 pub spec fn statements(lines: [Str]) -> List<Words> {
   decreases lines.size
 
   if lines.is_empty() { return [] }
-  words = lines[0].word_list()
+  words = before_comment(lines[0].word_list())
   later = statements(lines[1..])
   if words.is_empty() or words[0].starts_with("#") { later } else { [words] + later }
+}
+
+// A `#` that's a whole word starts a comment.
+pub spec fn before_comment(words: Words) -> Words {
+  decreases words.size
+
+  if words.is_empty() or words[0] == "#" { [] } else { [words[0]] + before_comment(words[1..]) }
 }
 
 // The lines are this forest's, from the first to the last.

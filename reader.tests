@@ -95,6 +95,58 @@ test "a # only starts a comment at the start of a line" {
   expect read_forest(with_tree("vote cull # bruised")) fails ModelError { line: 5, .. }
 }
 
+// A note is made of words that would mean something outside one.
+const note_words: [Str; 9] = ["#", "#1", "or", "missing", "end", "tree", "cull", "weight", "größe"]
+
+type NoteWord = Int where 0 <= it < note_words.size
+data Note { line: u8, has_tabs: Bool, words: List<NoteWord> }
+type Damage = intact | lost_line(u8) | lost_last_word(u8) | extra_word(u8) | cut_off(u8)
+
+fn damaged_sample(damage: Damage) -> Text {
+  var lines: List<Text> = sample.lines().map(line => "{line}")
+  count = lines.size
+  match damage {
+    :intact => {}
+    :lost_line(at) => _ = lines.remove(at % count)
+    :lost_last_word(at) => lines[at % count] = sample.lines()[at % count].cut_last(' ').0
+    :extra_word(at) => lines[at % count].add(" #grams")
+    :cut_off(size) => return sample.first_bytes(size)
+  }
+
+  lines.join("\n")
+}
+
+test "notes at the ends of lines never change a model, or how it's refused" (
+  damage: Damage,
+  notes: List<Note>,
+) {
+  bare = damaged_sample(damage)
+  var lines: List<Text> = bare.split('\n').map(line => "{line}")
+  for note in notes {
+    gap = if note.has_tabs { "\t" } else { " " }
+    edit line = lines[note.line % lines.size]
+    line.add("{gap}#")
+    for word in note.words { line.add("{gap}{note_words[word]}") }
+  }
+
+  noted = lines.join("\n")
+  expect refusal(noted) == refusal(bare)
+  if refusal(bare) == "accepted" { expect read_forest(noted) == read_forest(bare) }
+}
+
+test "a # in a longer word is part of that word, unless it starts a line" {
+  word = each("#grams", "##", "no#", "no#1", "#\u{a0}grams")
+  text = with_tree("#{word} is ignored\nvote {word}")
+  forest = read_forest(text.replace("color", "color {word}").replace("cull", "cull {word}"))
+  expect forest == Forest {
+    measurements: ["weight", "color", word],
+    grades: ["cull", word, "fancy"],
+    trees: [:vote(1)],
+  }
+
+  expect read_forest(with_tree("vote cull {word}")) fails ModelError { line: 5, .. }
+}
+
 test "a tree may be five splits deep on either side, and no deeper" {
   left = "if weight <= 1\n"
   right = "if weight <= 1\nvote cull\nelse\n"
