@@ -1,9 +1,7 @@
 # Notes
 
 ## Open questions
-- **Should a comment be allowed at the end of a line?** Today it isn't, so that a grade can be called
-  `#1`. But `grades cull fancy # worst first` then loads with five grades. A `#` that stands alone
-  could be refused instead, or start a comment.
+None.
 
 ## Rules that must always hold
 1. Each tree picks the leaf that I'd reach by walking its branches by hand, even when a measurement
@@ -14,6 +12,9 @@
 4. The grade is the one with the most votes, and a tie never sells an apple as the better grade.
 5. A model that's malformed, cut short or too deep is refused, and never half loaded.
 6. An apple with too few or too many measurements is refused, and never graded on a guess.
+7. Putting a lone `#` and a one-line note just after the last word of any line never changes whether
+   a model loads, or any answer that it gives.
+8. After a line's first word, only a lone `#` starts a comment, so a name such as `#1` is never lost.
 
 ## Other rules
 - An infinite measurement isn't missing. It's compared like any other number, and -0 equals 0.

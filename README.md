@@ -61,7 +61,11 @@ A model is text, like the one above. It has these lines, in this order:
 4. One or more trees, each after a line that says `tree`. A tree is either `vote GRADE`, or `if MEASUREMENT <= NUMBER`, a tree, `else` and another tree.
 5. `end`, so that a file that was cut short can't pass for a smaller model.
 
-Indentation, blank lines and lines that start with `#` are ignored. Anywhere else a `#` is part of a word, so `#1` can be a grade, and a comment needs a line of its own. Lines end with LF or CR LF. A model is refused if it has any other line break inside a line, such as a lone CR.
+Indentation, blank lines and lines that start with `#` are ignored. On any line, a `#` that's a whole word starts a comment, as in `grades cull fancy # worst first`. It and the rest of that line are ignored, and what's left has to be a good line by itself. That has two limits:
+- Except at the start of a line, a `#` in a longer word is part of that word, so that `#1` can be a grade. So `#grams` after a list of names is one more name. Write `# grams`.
+- A lone `#` can't be a name.
+
+Lines end with LF or CR LF. A model is refused if it has any other line break inside a line, such as a lone CR, even in a comment.
 
 ## The rules
 - **Depth.** A path may have at most five splits, so a tree has at most 32 leaves. Any number of trees, measurements and grades is allowed.

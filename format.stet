@@ -18,6 +18,7 @@ pub spec fn are_single(lines: [Str]) -> Bool {
 
 // The words of each line that isn't blank or a comment, without any comment at its end.
 pub spec fn statements(lines: [Str]) -> List<Words> {
+  claim every words in result { not words.has("#") }
   decreases lines.size
 
   if lines.is_empty() { return [] }
@@ -28,6 +29,7 @@ pub spec fn statements(lines: [Str]) -> List<Words> {
 
 // A `#` that's a whole word starts a comment.
 pub spec fn before_comment(words: Words) -> Words {
+  claim result == words[..words.find("#") else words.size]
   decreases words.size
 
   if words.is_empty() or words[0] == "#" { [] } else { [words[0]] + before_comment(words[1..]) }

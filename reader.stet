@@ -209,7 +209,7 @@ fn read_threshold(word: Str) -> F32? {
 
 type Lines { all: List<Str>, done: Size } where done <= all.size
 
-// Returns the words of the next line that isn't blank or a comment.
+// Returns the words of the next line that isn't blank or a comment, without any comment at its end.
 fn Lines.next_if_any(edit self) -> List<Str>? {
   claim @all.size == old @all.size and @done >= old @done
   claim if result is not none { @done > old @done }
@@ -224,7 +224,7 @@ fn Lines.next_if_any(edit self) -> List<Str>? {
     invariant @position() == (old self).position()
 
     proof statements_join(@all, @done)
-    words = @all[@done].words().list()
+    words = words_before_comment(@all[@done])
     @done += 1
     if words is [first, ..] and not first.starts_with("#") { return words }
   }
@@ -247,4 +247,13 @@ fn Lines.next(edit self) -> List<Str> fails ModelError {
 
 fn Lines.error(self, take problem: Problem) -> ModelError {
   ModelError { line: max(@done, 1), problem }
+}
+
+// Only a `#` that's a whole word starts a comment here, since `#1` is a real grade.
+fn words_before_comment(line: Str) -> List<Str> {
+  claim result.map(word => word.bytes) == format.before_comment(line.word_list())
+
+  var words = line.words().list()
+  if words.find("#") is some(at) { words.truncate(at) }
+  words
 }

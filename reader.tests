@@ -89,12 +89,6 @@ test "a damaged line is reported by its number, which counts blank lines and com
   }
 }
 
-test "a # only starts a comment at the start of a line" {
-  text = with_tree("vote #1").replace("fancy", "#1 # best")
-  expect read_forest(text).grades == ["cull", "#1", "#", "best"]
-  expect read_forest(with_tree("vote cull # bruised")) fails ModelError { line: 5, .. }
-}
-
 // A note is made of words that would mean something outside one.
 const note_words: [Str; 9] = ["#", "#1", "or", "missing", "end", "tree", "cull", "weight", "größe"]
 
