@@ -114,7 +114,7 @@ test "notes at the ends of lines never change a model, or how it's refused" (
   damage: Damage,
   notes: List<Note>,
 ) {
-  bare = damaged_sample(damage)
+  var bare = damaged_sample(damage)
   var lines: List<Text> = bare.split('\n').map(line => "{line}")
   for note in notes {
     gap = if note.has_tabs { "\t" } else { " " }
@@ -123,9 +123,17 @@ test "notes at the ends of lines never change a model, or how it's refused" (
     for word in note.words { line.add("{gap}{note_words[word]}") }
   }
 
+  // A note after the last line ending starts a new line, which counts as a blank one does.
   noted = lines.join("\n")
+  if bare.ends_with("\n") and not noted.ends_with("\n") { bare.add("\n") }
+
   expect refusal(noted) == refusal(bare)
   if refusal(bare) == "accepted" { expect read_forest(noted) == read_forest(bare) }
+}
+
+test "a model that's cut short is reported at its last line, even if that's only a comment" {
+  expect refusal("{header}tree # note\n") == "line 4: the model stops before its `end`"
+  expect refusal("{header}tree\n #") == "line 5: the model stops before its `end`"
 }
 
 test "a # in a longer word is part of that word, unless it starts a line" {
