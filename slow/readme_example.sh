@@ -7,6 +7,9 @@ cd "$(dirname "$0")/.."
 
 block() { sed -n "/^\`\`\`$1\$/,/^\`\`\`\$/p" README.md | sed '1d;$d'; }
 
-printed=$(block stet | testing/as_user.sh)
-echo "$printed"
-test "$printed" = "$(block text)"
+# A careful sorter has to prove the example's index.
+for first_line in "" "must only panic explicitly"; do
+  printed=$({ echo "$first_line"; block stet; } | testing/as_user.sh)
+  echo "$printed"
+  test "$printed" = "$(block text)"
+done
