@@ -181,6 +181,11 @@ pub fn Model.grade_batch(self, apples: [List<F32>]) -> List<Verdict> fails BadAp
     }
   }
 
+  // This follows from the claim above, but is short enough to prove a user's indexes.
+  claim if succeeds {
+    result.all(verdict => verdict.grade < verdict.votes.size == @grades.size)
+  }
+
   for index, apple in apples {
     @check_count(apple) catch count { fail BadApple { index, count } }
   }

@@ -1,6 +1,7 @@
 #!/bin/sh
-# A user who has to prove every index can look up a verdict's grade. The prover only uses the
-# package's short claims for that.
+# A user who has to prove every index can look up a verdict's grade, alone or from a batch. The
+# prover only uses the package's short claims for that. Each way of getting a verdict has its own
+# function, so that one's indexes can't prove another's.
 set -e
 
 "$(dirname "$0")/../testing/as_user.sh" <<'STET'
@@ -8,15 +9,39 @@ must only panic explicitly
 
 import orchard/applegrade { Model }
 
-fn main() {
-  model = Model.load("apple-model 1\nmeasurements weight\ngrades cull fancy\ntree\nvote fancy\nend")
-  verdict = model.grade([180.0])
+fn alone(model: Model, apple: [F32]) {
+  verdict = model.grade(apple)
   Console.print("{model.grades[verdict.grade]} wins with {verdict.votes[verdict.grade]}")
   for grade, name in model.grades { Console.print("{name} has {verdict.votes[grade]}") }
+}
 
-  // A batch's verdicts come through parallel.map, which the short claims don't survive.
-  for graded in model.grade_batch([[180.0]]) {
-    Console.print(model.grades.get(graded.grade) else panic("a verdict has one of the grades"))
+fn in_a_loop(model: Model, apples: [List<F32>]) {
+  for verdict in model.grade_batch(apples) {
+    Console.print("{model.grades[verdict.grade]} wins with {verdict.votes[verdict.grade]}")
+    for grade, name in model.grades { Console.print("{name} has {verdict.votes[grade]}") }
   }
+}
+
+fn by_position(model: Model, apples: [List<F32>]) {
+  verdicts = model.grade_batch(apples)
+  for at, apple in apples {
+    verdict = verdicts[at]
+    Console.print("{apple} is {model.grades[verdict.grade]} with {verdict.votes[verdict.grade]}")
+  }
+}
+
+fn in_a_closure(model: Model, apples: [List<F32>]) {
+  labels = model.grade_batch(apples)
+    .map(verdict => "{model.grades[verdict.grade]} with {verdict.votes[verdict.grade]}")
+  Console.print(labels.join(", "))
+}
+
+fn main() {
+  model = Model.load("apple-model 1\nmeasurements weight\ngrades cull fancy\ntree\nvote fancy\nend")
+  apples: List<List<F32>> = [[180.0], [90.0]]
+  alone(model, [180.0])
+  in_a_loop(model, apples)
+  by_position(model, apples)
+  in_a_closure(model, apples)
 }
 STET
