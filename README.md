@@ -112,13 +112,13 @@ The lemmas are in proofs/. Some guards that the proofs rule out are still compil
 ### In your own program
 - The first `stet add` on a machine proves much of this again, which takes over a minute. A plain release then needs none of it.
 - Your own claims can rest on these, and your release then proves the ones that they need. `stet prove deps` proves them all.
-- Under `must only panic explicitly`, `model.grades[verdict.grade]` is proved for a verdict from `grade`. For one from `grade_batch`, as in the example, write `model.grades.get(verdict.grade) else panic("…")`.
+- Under `must only panic explicitly`, `model.grades[verdict.grade]` and `verdict.votes[verdict.grade]` are proved for a verdict from `grade` or `grade_batch`. For that, a large batch's verdicts are checked again on every call, though the check is proved never to fail.
 - Code under `must not panic` can't call the package. That line doesn't use the package's longer claims to rule out its guards, and loading has no proved limit on its stack. A function that grades apples can say `claim never panics` instead.
 
 ## What's only tested
 - Which line and problem a refused model reports, and the wording of errors.
 - That `max_depth` is five, and that CR LF and a byte order mark make no difference.
 - That optimized builds give the same answers. test/full_size.sh checks 50,000 apples, with the processor's own vector instructions and on several cores.
-- That the example above releases and prints what's shown (slow/readme_example.sh), and that a user's claims and indexes can be proved (the other scripts in slow/).
+- That the example above releases and prints what's shown, with or without `must only panic explicitly` (slow/readme_example.sh), and that a user's claims and indexes can be proved (the other scripts in slow/).
 
 The tests have a plain walk of their own, testing/plain.stet, which shares no code with the package or its claims. The two are compared on generated models, with measurements that are on a threshold, one float to either side, infinite or missing. That would also catch a slip that walk.stet or format.stet shared with the code.

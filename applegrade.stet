@@ -191,7 +191,12 @@ pub fn Model.grade_batch(self, apples: [List<F32>]) -> List<Verdict> fails BadAp
   }
 
   if apples.size < votes_worth_sharing / @tree_count { return apples.map(apple => @verdict(apple)) }
-  parallel.map(apples, apple => @verdict(apple))
+  verdicts = parallel.map(apples, apple => @verdict(apple))
+
+  // This is proved never to fail. But without it, the short claim above is too hard for a user's
+  // release to prove through `parallel.map`, and so it can't prove their indexes.
+  if not verdicts.all(verdict => verdict.grade < verdict.votes.size == @grades.size) { never }
+  verdicts
 }
 
 // Returns the leaf that each tree selects. A tree's leaves are counted from 0, in the order of its
