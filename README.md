@@ -98,7 +98,7 @@ These hold for every model and every apple. The claims are in applegrade.stet, a
 - **The grade** has the most votes, and every worse grade has fewer. At least one tree voted for it.
 - **Batches.** An apple gets the same verdict anywhere in any batch as it does alone.
 - **Refusals.** An apple is refused exactly when it has the wrong number of measurements, and a batch exactly when it has such an apple. The error gives the first one's position, and both counts.
-- **Loading.** A text loads exactly when all of it follows the model format, with finite thresholds and no tree deeper than `max_depth`. The model then has the names and the trees as they're written. So one that's malformed or cut short is refused.
+- **Loading.** A text loads exactly when all of it follows the model format, with finite thresholds and no tree deeper than `max_depth`. The model then has the names and the trees as they're written. So one that's malformed or cut short is refused, and no name comes from a comment.
 - **No crashes.** Each call in the table above ends, and never panics. That covers every index, shift and size in the vector layout.
 
 The proofs stop here:
@@ -118,6 +118,7 @@ The lemmas are in proofs/. Some guards that the proofs rule out are still compil
 ## What's only tested
 - Which line and problem a refused model reports, and the wording of errors.
 - That `max_depth` is five, and that CR LF and a byte order mark make no difference.
+- That adding a comment to a line's text changes nothing else. The proofs start from the line's words, and ignore those from a lone `#` on.
 - That optimized builds give the same answers. test/full_size.sh checks 50,000 apples, with the processor's own vector instructions and on several cores.
 - That the example above releases and prints what's shown, with or without `must only panic explicitly` (slow/readme_example.sh), and that a user's claims and indexes can be proved (the other scripts in slow/).
 
