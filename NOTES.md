@@ -11,13 +11,22 @@ None.
 3. Every tree votes exactly once, and the tally shows those votes.
 4. The grade is the one with the most votes, and a tie never sells an apple as the better grade.
 5. A model that's malformed, cut short or too deep is refused, and never half loaded.
-6. An apple with too few or too many measurements is refused, and never graded on a guess.
+6. An apple with too few or too many measurements is refused, and never graded or assessed on a
+   guess.
 7. Putting a lone `#` and a one-line note just after the last word of any line never changes whether
    a model loads, or any answer that it gives.
 8. After a line's first word, only a lone `#` starts a comment, so a name such as `#1` is never lost.
+9. Whatever an apple's lost readings really were, grading it with them gives a grade from its
+   assessment's worst to its best.
+10. Trusted readings for just the measurements to retake always settle the apple.
+11. An apple with nothing lost is settled at the grade that grading gives, and its sure and possible
+    votes are both its tally.
+12. An apple gets the same assessment alone as it does anywhere in any batch.
+13. Trusted ranges never change a verdict, or the leaves that the trees select.
 
 ## Other rules
 - An infinite measurement isn't missing. It's compared like any other number, and -0 equals 0.
+  So it's outside any range, and is trusted only where there's none.
 - An apple whose measurements are all missing is graded by the model's own branches, alone or in a
   batch. One empty cup mustn't stop a batch.
 - Names are case-sensitive, and a measurement or a grade that no tree uses is allowed.
@@ -25,4 +34,7 @@ None.
   ignored.
 - Loading reports only one problem: the first stray line break, or else the first of any other kind.
   A model that's cut short is reported at its last line.
-- An empty batch gets an empty list of verdicts.
+- An empty batch gets an empty list of verdicts or assessments.
+- A `trust` line with several faults is reported for the first, from left to right.
+- With the packhouse benchmark's model on one core, assessing 50,000 apples takes at most four times
+  as long as grading them when nothing is lost, and under half a second when each has lost a reading.
