@@ -33,6 +33,7 @@ const votes_worth_sharing = 30_000
 
 pub type ModelError = reader.ModelError
 pub type Problem = reader.Problem
+pub type Range = trees.Range
 
 // An apple doesn't have one number for each of the model's measurements.
 pub data WrongCount { needed: Size, given: Size }
@@ -55,12 +56,13 @@ pub data Verdict { grade: Size, votes: List<Int> }
 
 pub type Model {
   pub readonly measurements: List<Text>,
-  pub readonly grades: List<Text>,  // These go from worst to best.
+  pub readonly grades: List<Text>,    // These go from worst to best.
+  pub readonly ranges: List<Range?>,  // Each measurement's trusted range, if it has one.
   pub readonly tree_count: Size,
   trees: ProofOnly<List<Tree>>,  // The trees as they were read, which only claims need.
   sections: List<Section>,
   blocks: List<Block>,
-} where grades.size > 0 and tree_count > 0
+} where grades.size > 0 and tree_count > 0 and ranges.size == measurements.size
   claim @measurements.size > 0 and @trees.size == @tree_count
   claim every tree in @trees { is_sound(tree, max_depth, @measurements.size, @grades.size) }
   claim every tree in @trees {
@@ -84,6 +86,7 @@ pub fn Model.load(text: Str) -> Model fails ModelError {
     format.is_model(text, Forest {
       measurements: result.measurements,
       grades: result.grades,
+      ranges: result.ranges,
       trees: result.trees,
     })
   }
@@ -99,6 +102,7 @@ pub fn Model.load(text: Str) -> Model fails ModelError {
     succeeds
       and result.measurements == written.measurements
       and result.grades == written.grades
+      and identical(result.ranges, written.ranges)
       and identical(result.trees, written.trees)
   }
 
@@ -115,6 +119,7 @@ pub fn Model.load(text: Str) -> Model fails ModelError {
   Model {
     measurements: forest.measurements,
     grades: forest.grades,
+    ranges: forest.ranges,
     tree_count: forest.trees.size,
     trees: proof_only(forest.trees),
     sections: sections.lay_out(forest.trees, forest.grades.size),

@@ -291,3 +291,71 @@ test "a batch is refused at its first apple with the wrong number of measurement
 
   panic("the batch was graded")
 }
+
+const trusting = """
+  apple-model 1
+  measurements weight blemish brix
+  grades cull juice fancy
+  trust weight 40 600
+  trust blemish 0 2000
+  tree
+    if weight <= 120
+      vote juice
+    else
+      vote fancy
+  tree
+    if blemish <= 5 or missing
+      vote fancy
+    else
+      if blemish <= 90
+        vote juice
+      else
+        vote cull
+  tree
+    if blemish <= 90 or missing
+      if brix <= 11
+        vote juice
+      else
+        vote fancy
+    else
+      vote cull
+  end
+  """
+
+fn with_line_5(line: Str) -> Text { trusting.replace("trust blemish 0 2000", line) }
+
+test "a program can read a model's ranges" {
+  weight = Range { low: 40.0, high: 600.0 }
+  expect Model.load(trusting).ranges == [weight, Range { low: 0.0, high: 2000.0 }, none]
+  expect Model.load(with_line_5("trust blemish 7 7 # one size")).ranges
+    == [weight, Range { low: 7.0, high: 7.0 }, none]
+}
+
+test "a bad `trust` line is refused with its line" {
+  (line, problem) = each(
+    ("trust color 0 1", Problem.unknown_measurement("color")),
+    ("trust weight 50 500", Problem.repeated_range("weight")),
+    ("trust blemish 9 8", Problem.backward_range("blemish")),
+    ("trust blemish 0 1e39", Problem.bad_threshold("1e39")),
+    ("trust blemish 0 # 2000", Problem.expected("`trust MEASUREMENT LOW HIGH`")),
+  )
+
+  _ = Model.load(with_line_5(line)) catch e {
+    expect e == ModelError { line: 5, problem }
+    return
+  }
+
+  panic("the model loaded")
+}
+
+test "a `trust` line after the first tree is refused" {
+  text = trusting.replace("vote fancy\ntree", "vote fancy\ntrust brix 5 25\ntree")
+  expect Model.load(text) fails ModelError { line: 11, problem: :expected("`tree` or `end`") }
+}
+
+test "grading and leaves ignore the ranges" {
+  model = Model.load(trusting)
+  apples: List<List<F32>> = [[180.0, missing, 13.0], [180.0, -1.0, 13.0], [180.0, 2000.5, 13.0]]
+  expect model.grade_batch(apples).map(verdict => verdict.grade) == [2, 2, 0]
+  expect apples.map(apple => model.leaves(apple)) == [[1, 0, 1], [1, 0, 1], [1, 2, 2]]
+}

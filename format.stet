@@ -1,6 +1,6 @@
 // The model format that README.md describes, as a relation between a text and a forest. Only claims
 // use it.
-import ./trees { Forest, Question, Tree, is_sound }
+import ./trees { Forest, Question, Range, Tree, is_sound }
 
 pub type Words = List<List<u8>>
 
@@ -37,11 +37,12 @@ pub spec fn before_comment(words: Words) -> Words {
 
 // The lines are this forest's, from the first to the last.
 pub spec fn spell(lines: [Words], forest: Forest) -> Bool {
-  lines.size == 4 + line_count(forest.trees)
+  lines.size == first_tree(lines) + line_count(forest.trees) + 1
     and lines[0] == ["apple-model", "1"]
     and lists(lines[1], "measurements", forest.measurements)
     and lists(lines[2], "grades", forest.grades)
-    and have_trees(lines, 3, forest.trees, forest.measurements, forest.grades)
+    and give_ranges(lines[3..first_tree(lines)], forest.ranges, forest.measurements)
+    and have_trees(lines, first_tree(lines), forest.trees, forest.measurements, forest.grades)
     and lines[lines.size - 1] == ["end"]
 }
 
@@ -53,6 +54,41 @@ pub spec fn lists(words: Words, keyword: [u8], names: [Text]) -> Bool {
     and every j in 0..names.size {
       every i in 0..j { names[i] != names[j] }
     }
+}
+
+// The trees start after the first three lines, and any `trust` lines that follow those.
+pub spec fn first_tree(lines: [Words]) -> Int {
+  claim result >= 3
+
+  if lines.size < 3 { return 3 }
+  3 + (lines[3..].find_where(words => not starts_with(words, "trust")) else lines.size - 3)
+}
+
+pub spec fn starts_with(words: Words, keyword: [u8]) -> Bool {
+  words.size > 0 and words[0] == keyword
+}
+
+// Each line gives one of the ranges, and each range is given by just one line.
+pub spec fn give_ranges(lines: [Words], ranges: [Range?], measurements: [Text]) -> Bool {
+  ranges.size == measurements.size
+    and (every words in lines {
+      any at, name in measurements { trusts(words, name, ranges[at]) }
+    })
+    and (every at, name in measurements {
+      ranges[at] is none or any words in lines { trusts(words, name, ranges[at]) }
+    })
+    and every j in 0..lines.size {
+      every i in 0..j { lines[i].get(1) != lines[j].get(1) }
+    }
+}
+
+pub spec fn trusts(words: Words, name: Text, range: Range?) -> Bool {
+  range is some(Range { low, high })
+    and words.size == 4
+    and words[0] == "trust"
+    and words[1] == name
+    and identical(number_in(words[2]), some(low))
+    and identical(number_in(words[3]), some(high))
 }
 
 // These trees follow one another from line `at`, each after a line that says `tree`.

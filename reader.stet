@@ -2,7 +2,7 @@
 part proofs/reader
 
 import ./format
-import ./trees { Forest, Question, Tree, is_sound }
+import ./trees { Forest, Question, Range, Tree, is_sound }
 
 must only panic explicitly
 
@@ -18,6 +18,8 @@ pub type Problem =
   | bad_threshold(Text)
   | too_deep
   | text_after_end
+  | repeated_range(Text)
+  | backward_range(Text)
 
 pub ModelError is Shown {
   fn text(self) -> Text {
@@ -30,6 +32,8 @@ pub ModelError is Shown {
       :bad_threshold(word) => "`{word}` isn't a number that fits a 32-bit float"
       :too_deep => "a tree may be at most {trees.max_depth} splits deep"
       :text_after_end => "there's more text after `end`"
+      :repeated_range(name) => "`{name}` already has a trusted range"
+      :backward_range(name) => "the trusted range of `{name}` starts above where it ends"
     }
 
     "line {@line}: {reason}"
@@ -38,7 +42,10 @@ pub ModelError is Shown {
 
 pub fn read_forest(text: Str) -> Forest fails ModelError {
   claim if succeeds { result.measurements.size > 0 and result.grades.size > 0 }
-  claim if succeeds { result.trees.size > 0 }
+  claim if succeeds {
+    result.trees.size > 0 and result.ranges.size == result.measurements.size
+  }
+
   claim if succeeds {
     every tree in result.trees {
       is_sound(tree, trees.max_depth, result.measurements.size, result.grades.size)
@@ -59,11 +66,19 @@ pub fn read_forest(text: Str) -> Forest fails ModelError {
   if lines.next() is not ["apple-model", "1"] { fail lines.error(:expected("`apple-model 1`")) }
   measurements = read_names(edit lines, "measurements")
   grades = read_names(edit lines, "grades")
+  ranges = read_ranges(edit lines, measurements)
+  spec start = format.first_tree(lines.statements())
 
   var forest = List<Tree>()
   loop {
-    invariant lines.all == text.lines() and lines.position() == 3 + format.line_count(forest)
-    invariant format.have_trees(lines.statements(), 3, forest, measurements.keys(), grades.keys())
+    invariant lines.all == text.lines() and lines.position() == start + format.line_count(forest)
+    invariant format.have_trees(
+      lines.statements(),
+      start,
+      forest,
+      measurements.keys(),
+      grades.keys(),
+    )
     invariant every written: Forest {
       if format.spell(lines.statements(), written) and format.is_allowed(written) {
         written.measurements == measurements.keys()
@@ -86,7 +101,7 @@ pub fn read_forest(text: Str) -> Forest fails ModelError {
   }
 
   if lines.next_if_any() is not none { fail lines.error(:text_after_end) }
-  Forest { measurements: measurements.keys(), grades: grades.keys(), trees: forest }
+  Forest { measurements: measurements.keys(), grades: grades.keys(), ranges, trees: forest }
 }
 
 // A line that ended any other way would run on into the next, so a comment could hide whole trees.
@@ -141,6 +156,27 @@ fn read_names(edit lines: Lines, keyword: Str) -> Names fails ModelError {
   }
 
   names
+}
+
+// Reads any `trust` lines that come next, and returns each measurement's range.
+fn read_ranges(edit lines: Lines, measurements: Names) -> List<Range?> fails ModelError {
+  proved require every _, place in measurements { place < measurements.size }
+  claim if succeeds { result.size == measurements.size }
+
+  var ranges = List<Range?>.filled(measurements.size, none)
+  while lines.next_starting_with("trust") is some(words) {
+    decreases lines.all.size - lines.done
+
+    [_, name, first, last] = words else fail lines.error(:expected("`trust MEASUREMENT LOW HIGH`"))
+    measurement = measurements.get(name) else fail lines.error(:unknown_measurement(name))
+    if ranges[measurement] is not none { fail lines.error(:repeated_range(name)) }
+    low = read_threshold(first) else fail lines.error(:bad_threshold(first))
+    high = read_threshold(last) else fail lines.error(:bad_threshold(last))
+    if low > high { fail lines.error(:backward_range(name)) }
+    ranges[measurement] = Range { low, high }
+  }
+
+  ranges
 }
 
 // How many more splits a path may have.
@@ -243,6 +279,17 @@ fn Lines.next(edit self) -> List<Str> fails ModelError {
   }
 
   @next_if_any() else fail @error(:cut_short)
+}
+
+// Leaves the next line unread unless it starts with this word.
+fn Lines.next_starting_with(edit self, keyword: Str) -> List<Str>? {
+  claim @all.size == old @all.size and @done >= old @done
+  claim if result is not none { @done > old @done }
+
+  start = @done
+  if @next_if_any() is some(words) and words.first() == keyword { return words }
+  @done = start
+  none
 }
 
 fn Lines.error(self, take problem: Problem) -> ModelError {

@@ -35,6 +35,7 @@ test "a model is read as it's written" {
   expect read_forest(sample) == Forest {
     measurements: ["weight", "color"],
     grades: ["cull", "fancy"],
+    ranges: [none, none],
     trees: [:split(weight, :vote(0), :split(color, :vote(0), :vote(1))), :vote(1)],
   }
 }
@@ -143,6 +144,7 @@ test "a # in a longer word is part of that word, unless it starts a line" {
   expect forest == Forest {
     measurements: ["weight", "color", word],
     grades: ["cull", word, "fancy"],
+    ranges: [none, none, none],
     trees: [:vote(1)],
   }
 
@@ -172,6 +174,53 @@ test "a split has only two forms" {
     == "line 5: expected `vote GRADE` or `if MEASUREMENT <= NUMBER [or missing]`"
 }
 
+// The first of these lines is line 4.
+fn with_ranges(lines: Str) -> Text { "{header}{lines}\ntree\nvote cull\nend\n" }
+
+test "ranges may come in any order, among comments and blank lines" {
+  lines = each(
+    "trust weight 40 6e2\ntrust color -1 0.1",
+    "# Sensors.\ntrust color -1 0.1 # trust color 0 0\n\n\ttrust weight 40 600\n# trust size 0 1",
+  )
+
+  expect read_forest(with_ranges(lines)).ranges
+    == [Range { low: 40.0, high: 600.0 }, Range { low: -1.0, high: 0.1 }]
+}
+
+test "a range's bounds are compared once they're rounded" {
+  expect read_forest(with_ranges("trust color 16777217 16777216")).ranges
+    == [none, Range { low: 16_777_216.0, high: 16_777_216.0 }]
+  expect read_forest(with_ranges("trust color 1e-60 -0")).ranges
+    == [none, Range { low: 0.0, high: 0.0 }]
+  expect refusal(with_ranges("trust color 16777218 16777216"))
+    == "line 4: the trusted range of `color` starts above where it ends"
+}
+
+test "a bound has to be a finite number" {
+  number = each("nan", "inf", "-inf", "1e39", "-1e39", "1,5", "heavy")
+  expect refusal(with_ranges(each("trust color {number} 1", "trust color 0 {number}")))
+    == "line 4: `{number}` isn't a number that fits a 32-bit float"
+}
+
+test "a `trust` line has only one form" {
+  line = each("trust", "trust color", "trust color 0", "trust color 0 1 2", "trust color 0 1 #cm")
+  expect refusal(with_ranges(line)) == "line 4: expected `trust MEASUREMENT LOW HIGH`"
+}
+
+test "a `trust` line is refused anywhere but between the grades and the first tree" {
+  for at in 0..=sample.lines().size {
+    var lines = sample.lines()
+    lines.insert(at, "trust color 0 1")
+    answer = refusal(lines.join("\n"))
+    expect if at is 4 | 5 { answer == "accepted" } else { answer.starts_with("line {at + 1}: ") }
+  }
+}
+
+test "a model with ranges that's cut off anywhere is refused" {
+  text = with_ranges("trust weight 40 600\ntrust color 0 1").trim()
+  for size in 0..text.size { expect read_forest(text[..size]) fails ModelError { .. } }
+}
+
 test refusal {
   ""                                      => "line 1: the model stops before its `end`"
   "apple-model 2"                         => "line 1: expected `apple-model 1`"
@@ -185,4 +234,8 @@ test refusal {
   with_tree("if color <= 1\nvote cull\nvote fancy") => "line 7: expected `else`"
   with_tree("vote cull\nvote fancy")      => "line 6: expected `tree` or `end`"
   with_tree("vote cull") + "\ntree"       => "line 8: there's more text after `end`"
+  "{header}trust color 0 1\n# Cut.\n"     => "line 5: the model stops before its `end`"
+  "{header}trust color 0 1\nend"          => "line 5: expected `tree`"
+  with_ranges("trust size 0 1")           => "line 4: `size` isn't one of the model's measurements"
+  with_ranges("trust color 0 1\ntrust color 0 1") => "line 5: `color` already has a trusted range"
 }

@@ -5,8 +5,16 @@
 pub const max_depth = 5
 
 // Measurements and grades are numbered by their places in these lists. Grades go from worst to
-// best.
-pub data Forest { measurements: List<Text>, grades: List<Text>, trees: List<Tree> }
+// best. `ranges` has a place for each measurement.
+pub data Forest {
+  measurements: List<Text>,
+  grades: List<Text>,
+  ranges: List<Range?>,
+  trees: List<Tree>,
+}
+
+// The readings of a measurement that are trusted, which include both bounds.
+pub data Range { low: F32, high: F32 } where low.is_finite() and high.is_finite() and low <= high
 
 // A split holds its left branch and then its right one.
 pub type Tree = vote(Size) | split(Question, Tree, Tree)

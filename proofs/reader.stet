@@ -20,7 +20,7 @@ spec fn Lines.has_read(self, earlier: Lines, words: [Str]) -> Bool {
 
 // In a good model, what follows these trees is its next tree, or else its last line.
 proof fn next_tree_or_end(lines: [format.Words], done: [Tree]) {
-  spec at = 3 + format.line_count(done)
+  spec at = format.first_tree(lines) + format.line_count(done)
 
   claim every written: Forest {
     if format.spell(lines, written)
