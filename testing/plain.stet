@@ -35,6 +35,52 @@ pub fn grade_for(votes: [Int]) -> Size {
   votes.find(most) else panic("the largest count is one of the counts")
 }
 
+pub fn Forest.lost(self, apple: [F32]) -> List<Size> {
+  List.filled_by(@measurement_count, at => Size(at)).filter(at => apple[at].is_nan())
+}
+
+// The grades that a tree can reach, and the lost measurements that leave it in doubt.
+data Reach { grades: Set<Size>, doubts: Set<Size> }
+
+fn Tree.reach(self, apple: [F32], lost: Set<Size>) -> Reach {
+  match self {
+    :leaf(leaf) => Reach { grades: Set.of([leaf.grade]), doubts: Set() }
+    :fork(rule, left, right) => {
+      if not lost.has(rule.measurement) {
+        goes_left = apple[rule.measurement] <= rule.threshold
+        return if goes_left { left.reach(apple, lost) } else { right.reach(apple, lost) }
+      }
+
+      var both = left.reach(apple, lost)
+      other = right.reach(apple, lost)
+      both.grades.add_all(other.grades)
+      both.doubts.add_all(other.doubts)
+      if both.grades.size > 1 { both.doubts.add(rule.measurement) }
+      both
+    }
+  }
+}
+
+// Counts trees: for each grade, and in `doubts` for each measurement.
+pub data Search { sure: List<Int>, possible: List<Int>, doubts: List<Int> }
+
+pub fn Forest.search(self, apple: [F32]) -> Search {
+  lost = Set.of(@lost(apple))
+  var sure = List.filled(@grade_count, 0), possible = List.filled(@grade_count, 0)
+  var doubts = List.filled(@measurement_count, 0)
+  for tree in @trees {
+    reach = tree.reach(apple, lost)
+    for grade in reach.grades {
+      possible[grade] += 1
+      if reach.grades.size == 1 { sure[grade] += 1 }
+    }
+
+    for measurement in reach.doubts { doubts[measurement] += 1 }
+  }
+
+  Search { sure, possible, doubts }
+}
+
 pub fn Forest.model_text(self) -> Text {
   measurements = List.filled_by(@measurement_count, i => "m{i}").join(" ")
   grades = List.filled_by(@grade_count, i => "g{i}").join(" ")

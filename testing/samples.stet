@@ -55,6 +55,14 @@ pub fn apples(edit rng: Rng, shape: Shape, count: Size) -> List<List<F32>> {
   List.filled_by(count, _ => List.filled_by(shape.measurements, _ => measurement(edit rng, shape)))
 }
 
+// Each apple is missing its own share of its readings, from next to none to all of them.
+pub fn apples_with_losses(edit rng: Rng, shape: Shape, count: Size) -> List<List<F32>> {
+  apples(edit rng, shape, count).map(apple => {
+    share = [0.0, 0.0, 0.1, 0.3, 0.6, 1.0][rng.below(6)]
+    apple.map(value => if rng.chance(share) { F32.nan() } else { value })
+  })
+}
+
 // The neighbors of the largest thresholds are the infinities.
 fn measurement(edit rng: Rng, shape: Shape) -> F32 {
   if rng.chance(0.05) { return F32.nan() }
