@@ -7,8 +7,10 @@ pub module
 must only panic explicitly
 
 import parallel
+import ./assessments
 import ./blocks { Block }
 import ./format
+import ./overlays { Overlay }
 import ./reader
 import ./sections { Section }
 import ./trees { Forest, Tree, is_sound }
@@ -33,6 +35,7 @@ const votes_worth_sharing = 30_000
 
 pub type ModelError = reader.ModelError
 pub type Problem = reader.Problem
+pub type Assessment = assessments.Assessment
 pub type Range = trees.Range
 
 // An apple doesn't have one number for each of the model's measurements.
@@ -62,6 +65,7 @@ pub type Model {
   trees: ProofOnly<List<Tree>>,  // The trees as they were read, which only claims need.
   sections: List<Section>,
   blocks: List<Block>,
+  overlays: List<Overlay>,
 } where grades.size > 0 and tree_count > 0 and ranges.size == measurements.size
   claim @measurements.size > 0 and @trees.size == @tree_count
   claim every tree in @trees { is_sound(tree, max_depth, @measurements.size, @grades.size) }
@@ -124,6 +128,7 @@ pub fn Model.load(text: Str) -> Model fails ModelError {
     trees: proof_only(forest.trees),
     sections: sections.lay_out(forest.trees, forest.grades.size),
     blocks: blocks.lay_out(forest.trees),
+    overlays: overlays.lay_out(forest.trees),
   }
 }
 
@@ -221,6 +226,13 @@ pub fn Model.leaves(self, apple: [F32]) -> List<Int> fails WrongCount {
   blocks.leaves(@blocks, apple)
 }
 
+// Says which grades the apple's lost readings leave in the running, and what to measure again. A
+// reading is lost if it's missing, or outside its trusted range.
+pub fn Model.assess(self, apple: [F32]) -> Assessment fails WrongCount {
+  @check_count(apple)
+  @assessment(apple)
+}
+
 fn Model.check_count(self, apple: [F32]) fails WrongCount {
   if apple.size != @measurements.size {
     fail WrongCount { needed: @measurements.size, given: apple.size }
@@ -235,6 +247,21 @@ fn Model.verdict(self, apple: [F32]) -> Verdict {
 
   votes = sections.tally(@sections, @grades.size, apple)
   Verdict { grade: winner(votes), votes }
+}
+
+fn Model.assessment(self, apple: [F32]) -> Assessment {
+  require apple.size == @measurements.size
+
+  // Grading is ten times as fast as the overlays, and gives the same answer if nothing is lost.
+  lost = assessments.find_lost(@ranges, apple)
+  if lost.is_empty() {
+    Verdict { grade, votes } = @verdict(apple)
+    return Assessment { lost, sure: votes, possible: votes, worst: grade, best: grade, retake: [] }
+  }
+
+  var readings = copy apple
+  for measurement in lost { readings[measurement] = missing }
+  assessments.from_counts(lost, overlays.count(@overlays, @grades.size, readings))
 }
 
 // Each grade has the votes of just the trees whose plain walk reaches it.

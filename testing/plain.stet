@@ -1,7 +1,14 @@
 // The plain version that the package is tested against. It shares no code with the package, and
 // only meets it through a model's text.
 
-pub data Forest { measurement_count: Size, grade_count: Size, trees: List<Tree> }
+pub data Forest {
+  measurement_count: Size,
+  grade_count: Size,
+  trees: List<Tree>,
+  trusts: List<Trust> = [],
+}
+
+pub data Trust { measurement: Size, low: F32, high: F32 }
 pub type Tree = leaf(Leaf) | fork(Rule, Tree, Tree)
 
 // A tree's leaves are numbered from the left.
@@ -36,8 +43,15 @@ pub fn grade_for(votes: [Int]) -> Size {
 }
 
 pub fn Forest.lost(self, apple: [F32]) -> List<Size> {
-  List.filled_by(@measurement_count, at => Size(at)).filter(at => apple[at].is_nan())
+  var is_lost = apple.map(value => value.is_nan())
+  for Trust { measurement, low, high } in @trusts {
+    is_lost[measurement] = not (low <= apple[measurement] <= high)
+  }
+
+  positions(@measurement_count).filter(at => is_lost[at])
 }
+
+fn positions(count: Size) -> List<Size> { List.filled_by(count, at => Size(at)) }
 
 // The grades that a tree can reach, and the lost measurements that leave it in doubt.
 data Reach { grades: Set<Size>, doubts: Set<Size> }
@@ -81,11 +95,40 @@ pub fn Forest.search(self, apple: [F32]) -> Search {
   Search { sure, possible, doubts }
 }
 
+pub data Outlook {
+  lost: List<Size>,
+  sure: List<Int>,
+  possible: List<Int>,
+  worst: Size,
+  best: Size,
+  retake: List<Size>,
+}
+
+pub fn Forest.outlook(self, apple: [F32]) -> Outlook {
+  Search { sure, possible, doubts } = @search(apple)
+  running = positions(@grade_count).filter(grade => {
+    possible[grade] > 0
+      and sure[..grade].all(worse => possible[grade] > worse)
+      and sure[grade + 1..].all(better => possible[grade] >= better)
+  })
+
+  in_doubt = positions(@measurement_count).filter(at => running.size > 1 and doubts[at] > 0)
+  Outlook {
+    lost: @lost(apple),
+    sure,
+    possible,
+    worst: running[0],
+    best: running[running.size - 1],
+    retake: in_doubt.sorted_by(at => (-doubts[at], at)),
+  }
+}
+
 pub fn Forest.model_text(self) -> Text {
   measurements = List.filled_by(@measurement_count, i => "m{i}").join(" ")
   grades = List.filled_by(@grade_count, i => "g{i}").join(" ")
+  trusts = @trusts.map(trust => "trust m{trust.measurement} {trust.low} {trust.high}\n").join("")
   trees = @trees.map(tree => "tree\n{tree.lines()}").join("")
-  "apple-model 1\nmeasurements {measurements}\ngrades {grades}\n{trees}end\n"
+  "apple-model 1\nmeasurements {measurements}\ngrades {grades}\n{trusts}{trees}end\n"
 }
 
 fn Tree.lines(self) -> Text {

@@ -1,7 +1,7 @@
 // Makes forests and apples that are hard on the package. Both draw on the same few numbers, so a
 // measurement is often right on a threshold, or one float away from it.
 import random { Rng }
-import ./plain { Forest, Leaf, Rule, Tree }
+import ./plain { Forest, Leaf, Rule, Tree, Trust }
 
 // `fork_chance` is the chance of a fork wherever there's room for one, so 1 makes full trees.
 // `tenths` adds that many thresholds, a tenth apart, to the awkward ones below.
@@ -28,6 +28,20 @@ pub fn forest(edit rng: Rng, shape: Shape) -> Forest {
   })
 
   Forest { measurement_count: shape.measurements, grade_count: shape.grades, trees }
+}
+
+// Gives about a third of the measurements a range, in any order. Its bounds are among the
+// thresholds.
+pub fn trusting_forest(edit rng: Rng, shape: Shape) -> Forest {
+  var trusts = List<Trust>()
+  for measurement in 0..shape.measurements {
+    if not rng.chance(0.3) { continue }
+    (a, b) = (threshold(edit rng, shape), threshold(edit rng, shape))
+    trusts.push(Trust { measurement, low: min(a, b), high: max(a, b) })
+  }
+
+  rng.shuffle(edit trusts)
+  Forest { ..forest(edit rng, shape), trusts }
 }
 
 type Levels = Int where 0 <= it <= 5
