@@ -196,11 +196,8 @@ pub fn Model.grade_batch(self, apples: [List<F32>]) -> List<Verdict> fails BadAp
     result.all(verdict => verdict.grade < verdict.votes.size == @grades.size)
   }
 
-  for index, apple in apples {
-    @check_count(apple) catch count { fail BadApple { index, count } }
-  }
-
-  if apples.size < votes_worth_sharing / @tree_count { return apples.map(apple => @verdict(apple)) }
+  @check_counts(apples)
+  if @is_small(apples) { return apples.map(apple => @verdict(apple)) }
   verdicts = parallel.map(apples, apple => @verdict(apple))
 
   // This is proved never to fail. But without it, the short claim above is too hard for a user's
@@ -231,6 +228,24 @@ pub fn Model.leaves(self, apple: [F32]) -> List<Int> fails WrongCount {
 pub fn Model.assess(self, apple: [F32]) -> Assessment fails WrongCount {
   @check_count(apple)
   @assessment(apple)
+}
+
+// Returns each apple's assessment, in order. Like `grade_batch`, it shares the work among idle
+// cores, and fails with the first apple that has the wrong number of measurements.
+pub fn Model.assess_batch(self, apples: [List<F32>]) -> List<Assessment> fails BadApple {
+  @check_counts(apples)
+  if @is_small(apples) { return apples.map(apple => @assessment(apple)) }
+  parallel.map(apples, apple => @assessment(apple))
+}
+
+fn Model.is_small(self, apples: [List<F32>]) -> Bool {
+  apples.size < votes_worth_sharing / @tree_count
+}
+
+fn Model.check_counts(self, apples: [List<F32>]) fails BadApple {
+  for index, apple in apples {
+    @check_count(apple) catch count { fail BadApple { index, count } }
+  }
 }
 
 fn Model.check_count(self, apple: [F32]) fails WrongCount {

@@ -512,3 +512,41 @@ test "an apple with nothing lost is settled at its verdict, which the ranges nev
     expect model.leaves(sample) == forest.leaves(sample)
   }
 }
+
+test "a batch gets the assessments that its apples get alone, in order" {
+  model = Model.load(trusting)
+  apples: List<List<F32>> = [
+    [180.0, 5.0, 13.0],
+    [40.0, 2000.0, F32.infinity()],
+    [180.0, missing, 13.0],
+    [180.0, -1.0, 13.0],
+    [180.0, 2000.5, 13.0],
+    [0.0, 2.0, 13.0],
+    [missing, 200.0, missing],
+    [missing, missing, missing],
+    [missing, 30.0, missing],
+    [100.0, missing, 10.0],
+  ]
+
+  for end in 0..=apples.size {
+    for start in 0..=end {
+      batch = apples[start..end]
+      expect model.assess_batch(batch) == batch.map(apple => model.assess(apple))
+    }
+  }
+}
+
+test "a batch that's large enough to share among cores gets the same assessments, in order" {
+  var rng = random.new(1)
+  shape = Shape { trees: 300, measurements: 6, grades: 5, fork_chance: 0.5 }
+  model = Model.load(samples.trusting_forest(edit rng, shape).model_text())
+  apples = samples.apples(edit rng, shape, votes_worth_sharing / shape.trees + each(-1, 0, 1))
+  expect model.assess_batch(apples) == apples.map(apple => model.assess(apple))
+}
+
+test "a batch isn't assessed if an apple has the wrong number of measurements" {
+  expect Model.load(trusting).assess_batch([[180.0, 5.0, 13.0], [180.0, 5.0], []]) fails BadApple {
+    index: 1,
+    count: WrongCount { needed: 3, given: 2 },
+  }
+}

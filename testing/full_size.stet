@@ -1,5 +1,5 @@
 // Compares the package with a plain walk at full size. test/full_size.sh builds and runs it.
-import applegrade { Model, Verdict }
+import applegrade { Assessment, Model, Verdict }
 import random
 import ./plain
 import ./samples { Shape }
@@ -21,6 +21,22 @@ fn compare(shape: Shape, apple_count: Size) {
   }
 }
 
+fn compare_assessments(shape: Shape, apple_count: Size) {
+  var rng = random.new(shape.trees)
+  forest = samples.trusting_forest(edit rng, shape)
+  model = Model.load(forest.model_text())
+  apples = samples.apples_with_losses(edit rng, shape, apple_count)
+  assessments = model.assess_batch(apples)
+  if assessments.size != apple_count { panic("{shape}: there are {assessments.size} assessments") }
+
+  for at, apple in apples {
+    plain.Outlook { lost, sure, possible, worst, best, retake } = forest.outlook(apple)
+    expected = Assessment { lost, sure, possible, worst, best, retake }
+    if model.assess(apple) != expected { panic("{shape}: wrong assessment of {apple} alone") }
+    if assessments[at] != expected { panic("{shape}: wrong assessment of {apple} in a batch") }
+  }
+}
+
 fn main() {
   compare(Shape { trees: 300, measurements: 8, grades: 4, fork_chance: 1.0 }, 50_000)
   compare(Shape { trees: 501, measurements: 19, grades: 7, fork_chance: 0.8 }, 10_003)
@@ -34,4 +50,14 @@ fn main() {
   // Nothing limits these counts, so try some that are too large for 8 or 16 bits.
   compare(Shape { trees: 70_000, measurements: 3, grades: 1, fork_chance: 0.3 }, 9)
   compare(Shape { trees: 200, measurements: 70_000, grades: 70_000, fork_chance: 1.0 }, 9)
+
+  // The plain search is slow, so the largest batch has a small model, where ties are common too.
+  compare_assessments(Shape { trees: 7, measurements: 4, grades: 3, fork_chance: 0.7 }, 50_000)
+  compare_assessments(Shape { trees: 300, measurements: 12, grades: 5, fork_chance: 0.9 }, 2000)
+  compare_assessments(Shape { trees: 501, measurements: 40, grades: 200, fork_chance: 1.0 }, 300)
+  compare_assessments(Shape { trees: 70_000, measurements: 3, grades: 2, fork_chance: 0.3 }, 9)
+  compare_assessments(
+    Shape { trees: 200, measurements: 70_000, grades: 70_000, fork_chance: 1.0 },
+    9,
+  )
 }
