@@ -33,6 +33,7 @@ fn compare(shape: Shape, count: Size) {
   }
 
   time("leaves", count, () => apples.sum(apple => model.leaves(apple).sum()))
+  time("assessments", count, () => apples.sum(apple => model.assess(apple).worst))
 }
 
 fn main() {

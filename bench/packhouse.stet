@@ -1,6 +1,6 @@
 // Times a packhouse's run of fruit. One trained model grades 5,000,000 apples in batches, and then
-// 1,000,000 one at a time. Making up the model and the apples isn't timed.
-import applegrade { Model, Verdict }
+// 1,000,000 one at a time, and assesses some more. Making up the model and the apples isn't timed.
+import applegrade { Assessment, Model, Verdict }
 import random { Rng }
 import ../demo/training { Example, Names }
 
@@ -54,6 +54,39 @@ fn checksum(verdict: Verdict) -> Int {
   sum
 }
 
+fn assessment_checksum(assessment: Assessment) -> Int {
+  assessment.worst
+    + assessment.best
+    + assessment.sure.sum()
+    + assessment.possible.sum()
+    + assessment.retake.sum()
+    + assessment.lost.sum()
+}
+
+// Grades and assesses the same apples, each of which has lost a reading if `lose` picks a sensor.
+fn compare(name: Str, model: Model, edit rng: Rng, lose: fn(edit Rng) -> Sensor?) {
+  rounds = 10
+  var grading = 0s, assessing = 0s, sum = 0
+  for _ in 0..rounds {
+    apples = List.filled_by(batch_size, _ => {
+      var apple = Sensor.all.map(sensor => reading(edit rng, sensor))
+      if lose(edit rng) is some(sensor) { apple[Int(sensor)] = applegrade.missing }
+      apple
+    })
+
+    start = Clock.monotonic()
+    sum += model.grade_batch(apples).sum(checksum)
+    middle = Clock.monotonic()
+    sum += model.assess_batch(apples).sum(assessment_checksum)
+    grading += middle - start
+    assessing += Clock.monotonic() - middle
+  }
+
+  times =
+    "{(grading / rounds).ms()} ms to grade a batch, {(assessing / rounds).ms()} ms to assess it"
+  Console.print("{name.pad_end(14)}{times} (checksum {sum})")
+}
+
 fn time<E>(name: Str, edit rng: Rng, batches: Size, grade_all: fn([List<F32>]) -> Int fails E)
     fails E {
   var elapsed = 0s, sum = 0
@@ -69,7 +102,18 @@ fn time<E>(name: Str, edit rng: Rng, batches: Size, grade_all: fn([List<F32>]) -
 
 fn main() {
   var rng = random.new(2027)
-  names = Names { measurements: Sensor.all.map(sensor => "{sensor.name}"), grades }
+  names = Names {
+    measurements: Sensor.all.map(sensor => "{sensor.name}"),
+    grades,
+    ranges: Sensor.all.map(sensor => {
+      (
+        "{sensor.name}",
+        F32(sensor.mean - 8.0 * sensor.spread),
+        F32(sensor.mean + 8.0 * sensor.spread),
+      )
+    }),
+  }
+
   text = training.model_text(edit rng, names, 300, example)
 
   start = Clock.monotonic()
@@ -80,4 +124,8 @@ fn main() {
 
   time("in batches", edit rng, 100, apples => model.grade_batch(apples).sum(checksum))
   time("one at a time", edit rng, 20, apples => apples.sum(apple => checksum(model.grade(apple))))
+
+  compare("nothing lost", model, edit rng, _ => none)
+  compare("any one lost", model, edit rng, dice => dice.choice(Sensor.all))
+  compare("blemish lost", model, edit rng, _ => :blemish_mm2)
 }

@@ -6,7 +6,8 @@ import random { Rng }
 // An apple that a person has graded.
 pub data Example { apple: List<F32>, grade: Size }
 
-pub data Names { measurements: List<Text>, grades: List<Text> }
+// What a model's text says before its trees. `ranges` has a measurement's name and its two bounds.
+pub data Names { measurements: List<Text>, grades: List<Text>, ranges: List<(Text, F32, F32)> = [] }
 
 // Returns a model's text. Each tree learns from its own few examples.
 pub fn model_text(
@@ -17,6 +18,7 @@ pub fn model_text(
 ) -> Text {
   var text = "apple-model 1\nmeasurements {names.measurements.join(" ")}\n"
   text.add("grades {names.grades.join(" ")}\n")
+  for (name, low, high) in names.ranges { text.add("trust {name} {low} {high}\n") }
   for _ in 0..tree_count {
     examples = List.filled_by(200, _ => example(edit rng))
     text.add("tree\n{grow(edit rng, names, examples, applegrade.max_depth)}")
