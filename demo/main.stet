@@ -1,4 +1,4 @@
-// Makes up a model and a day's apples, and grades them.
+// Makes up a model and a day's apples, grades them, and assesses those that lost a reading.
 import applegrade { Model }
 import random
 import ./orchard
@@ -27,6 +27,23 @@ fn sort_apples(tree_count: Size, apple_count: Size) {
     readings = apple.map(value => if value.is_nan() { "missing" } else { "{value}" })
     verdict = verdicts[at]
     Console.print("{columns(readings)}{columns([model.grades[verdict.grade]])}  {verdict.votes}")
+  }
+
+  report_losses(model, apples)
+}
+
+fn report_losses(model: Model, apples: [List<F32>]) {
+  with_losses = model.assess_batch(apples).filter(assessment => not assessment.lost.is_empty())
+  settled = with_losses.count(assessment => assessment.is_settled())
+  Console.print("\n{with_losses.size.with_commas()} apples lost a reading.")
+  Console.print("{settled.with_commas()} are settled anyway.")
+  Console.print("{(with_losses.size - settled).with_commas()} go round again.\n")
+
+  Console.print(columns(["reading", "lost", "to retake"]))
+  for measurement, name in model.measurements {
+    lost = with_losses.count(assessment => assessment.lost.has(measurement))
+    retaken = with_losses.count(assessment => assessment.retake.has(measurement))
+    Console.print(columns([name, lost.with_commas(), retaken.with_commas()]))
   }
 }
 

@@ -6,9 +6,21 @@ import ./training { Example, Names }
 const measurements: List<Text> = ["weight_g", "red_percent", "blemish_mm2", "sugar_brix"]
 const grades: List<Text> = ["cull", "juice", "fancy", "extra_fancy"]
 
+const ranges: List<(Text, F32, F32)> = [
+  ("weight_g", 20.0, 600.0),
+  ("red_percent", 0.0, 100.0),
+  ("blemish_mm2", 0.0, 2000.0),
+  ("sugar_brix", 2.0, 30.0),
+]
+
 // Readings are whole numbers, so many land right on a threshold. One in a hundred is lost.
 pub fn measured_apple(edit rng: Rng) -> List<F32> {
-  true_apple(edit rng).map(value => if rng.chance(0.01) { applegrade.missing } else { value })
+  true_apple(edit rng).map(value => if rng.chance(0.01) { lost_reading(edit rng) } else { value })
+}
+
+// A sensor that fails gives either nothing, or a number that can't be right.
+fn lost_reading(edit rng: Rng) -> F32 {
+  if rng.chance(0.5) { applegrade.missing } else { -1.0 }
 }
 
 fn true_apple(edit rng: Rng) -> List<F32> {
@@ -27,7 +39,7 @@ fn inspectors_grade(apple: [F32]) -> Size {
 }
 
 pub fn model_text(edit rng: Rng, tree_count: Size) -> Text {
-  training.model_text(edit rng, Names { measurements, grades }, tree_count, example)
+  training.model_text(edit rng, Names { measurements, grades, ranges }, tree_count, example)
 }
 
 fn example(edit rng: Rng) -> Example {
