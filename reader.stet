@@ -160,11 +160,26 @@ fn read_names(edit lines: Lines, keyword: Str) -> Names fails ModelError {
 
 // Reads any `trust` lines that come next, and returns each measurement's range.
 fn read_ranges(edit lines: Lines, measurements: Names) -> List<Range?> fails ModelError {
+  spec statements = (old lines).statements()
+  spec end = format.first_tree(statements)
+
   proved require every _, place in measurements { place < measurements.size }
+  proved require are_in_order(measurements) and lines.position() == 3 <= lines.statements().size
+  claim lines.all == old lines.all
   claim if succeeds { result.size == measurements.size }
+  claim if succeeds {
+    lines.position() == end and format.give_ranges(statements[3..end], result, measurements.keys())
+  }
+
+  // It accepts any good ranges that are written here.
+  claim every written: List<Range?> {
+    if format.give_ranges(statements[3..end], written, measurements.keys()) { succeeds }
+  }
 
   var ranges = List<Range?>.filled(measurements.size, none)
   while lines.next_starting_with("trust") is some(words) {
+    invariant lines.all == old lines.all and 3 <= lines.position() <= end
+    invariant format.give_ranges(statements[3..lines.position()], ranges, measurements.keys())
     decreases lines.all.size - lines.done
 
     [_, name, first, last] = words else fail lines.error(:expected("`trust MEASUREMENT LOW HIGH`"))
@@ -285,6 +300,11 @@ fn Lines.next(edit self) -> List<Str> fails ModelError {
 fn Lines.next_starting_with(edit self, keyword: Str) -> List<Str>? {
   claim @all.size == old @all.size and @done >= old @done
   claim if result is not none { @done > old @done }
+  claim @all == old @all
+  claim if result is some(words) { @has_read(old self, words) } else { @done == old @done }
+  claim (result is not none)
+    == (@statements().get((old self).position()) is some(statement)
+      and format.starts_with(statement, keyword))
 
   start = @done
   if @next_if_any() is some(words) and words.first() == keyword { return words }
