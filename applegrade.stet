@@ -75,6 +75,7 @@ pub type Model {
   }
   claim identical(@blocks.flat_map(block => block.trees), @trees)
   claim identical(sections.trees_of(@sections), @trees)
+  claim identical(overlays.trees_of(@overlays), @trees)
 
 // Reads and checks a model's text, whose format is in README.md.
 pub fn Model.load(text: Str) -> Model fails ModelError {
@@ -113,10 +114,12 @@ pub fn Model.load(text: Str) -> Model fails ModelError {
   forest = reader.read_forest(text)
   prove every tree in forest.trees {
     walk.leaf_count(tree) <= 32
+      and walk.depth(tree) <= max_depth
       and walk.measurements_needed(tree) <= forest.measurements.size
       and walk.grades_needed(tree) <= forest.grades.size
   } by {
     walk.sound_tree_has_enough(tree, max_depth, forest.measurements.size, forest.grades.size)
+    walk.sound_tree_is_shallow(tree, max_depth, forest.measurements.size, forest.grades.size)
     walk.depth_limits_leaves(tree, max_depth, forest.measurements.size, forest.grades.size)
   }
 

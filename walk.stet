@@ -38,6 +38,19 @@ pub proof fn depth_limits_leaves(tree: Tree, levels: Int, measurements: Int, gra
   claim levels >= 0 and leaf_count(tree) <= 1 << levels
 }
 
+// The most splits on any path.
+pub spec fn depth(tree: Tree) -> Int {
+  claim result >= 0
+
+  :split(_, left, right) = tree else return 0
+  1 + max(depth(left), depth(right))
+}
+
+pub proof fn sound_tree_is_shallow(tree: Tree, levels: Int, measurements: Int, grades: Int) {
+  require is_sound(tree, levels, measurements, grades)
+  claim depth(tree) <= levels
+}
+
 // The grade that a walk's leaf votes for.
 pub spec fn vote(tree: Tree, apple: [F32]) -> Size {
   match tree {
