@@ -4,6 +4,8 @@
 
 pub module
 
+part proofs/applegrade
+
 must only panic explicitly
 
 import parallel
@@ -11,6 +13,7 @@ import ./assessments
 import ./blocks { Block }
 import ./format
 import ./overlays { Overlay }
+import ./reach
 import ./reader
 import ./sections { Section }
 import ./trees { Forest, Tree, is_sound }
@@ -229,6 +232,18 @@ pub fn Model.leaves(self, apple: [F32]) -> List<Int> fails WrongCount {
 // Says which grades the apple's lost readings leave in the running, and what to measure again. A
 // reading is lost if it's missing, or outside its trusted range.
 pub fn Model.assess(self, apple: [F32]) -> Assessment fails WrongCount {
+  claim never panics
+  claim terminates
+  claim fails == (apple.size != @measurements.size)
+  claim if fails count {
+    count.needed == @measurements.size and count.given == apple.size
+  }
+
+  claim if succeeds { @is_assessment(result, apple) }
+
+  // This follows from the claim above, but is short enough to prove a user's indexes.
+  claim if succeeds { @has_places(result) }
+
   @check_count(apple)
   @assessment(apple)
 }
@@ -236,9 +251,41 @@ pub fn Model.assess(self, apple: [F32]) -> Assessment fails WrongCount {
 // Returns each apple's assessment, in order. Like `grade_batch`, it shares the work among idle
 // cores, and fails with the first apple that has the wrong number of measurements.
 pub fn Model.assess_batch(self, apples: [List<F32>]) -> List<Assessment> fails BadApple {
+  claim never panics
+  claim terminates
+  claim fails == apples.any(apple => apple.size != @measurements.size)
+  claim if succeeds { result.size == apples.size }
+
+  // It's refused just as `grade_batch` is.
+  claim if fails bad { @grade_batch(apples) fails other and other == bad }
+
+  // An apple gets the assessment that it would get alone.
+  claim if succeeds {
+    every at, apple in apples { result[at] == @assess(apple) }
+  }
+
+  claim if succeeds {
+    every at, assessment in result { @is_assessment(assessment, apples[at]) }
+  }
+
+  // This follows from the claim above, but is short enough to prove a user's indexes.
+  claim if succeeds { result.all(assessment => @has_places(assessment)) }
+
   @check_counts(apples)
   if @is_small(apples) { return apples.map(apple => @assessment(apple)) }
-  parallel.map(apples, apple => @assessment(apple))
+  assessed = parallel.map(apples, apple => @assessment(apple))
+
+  // As in `grade_batch`, this never fails, but a user's release needs it to prove their indexes.
+  if not assessed.all(assessment => @has_places(assessment)) { never }
+  assessed
+}
+
+// Its grades and measurements can all be looked up.
+fn Model.has_places(self, assessment: Assessment) -> Bool {
+  assessment.worst <= assessment.best < @grades.size
+    and assessment.sure.size == assessment.possible.size == @grades.size
+    and assessment.lost.all(measurement => measurement < @measurements.size)
+    and assessment.retake.all(measurement => measurement < @measurements.size)
 }
 
 fn Model.is_small(self, apples: [List<F32>]) -> Bool {
@@ -268,18 +315,114 @@ fn Model.verdict(self, apple: [F32]) -> Verdict {
 }
 
 fn Model.assessment(self, apple: [F32]) -> Assessment {
+  spec trusted = reach.trusted(@ranges, apple)
+
   require apple.size == @measurements.size
+  claim @has_places(result)
+  claim @is_assessment(result, apple)
+
+  proof own_grade_is_running(self, apple)
 
   // Grading is ten times as fast as the overlays, and gives the same answer if nothing is lost.
   lost = assessments.find_lost(@ranges, apple)
   if lost.is_empty() {
     Verdict { grade, votes } = @verdict(apple)
+    proof tally_is_sure(self, apple)
     return Assessment { lost, sure: votes, possible: votes, worst: grade, best: grade, retake: [] }
   }
 
   var readings = copy apple
-  for measurement in lost { readings[measurement] = missing }
-  assessments.from_counts(lost, overlays.count(@overlays, @grades.size, readings))
+  for done, measurement in lost {
+    invariant readings.size == apple.size and every at, value in readings {
+      identical(value, if lost[..done].has(at) { missing } else { apple[at] })
+    }
+
+    readings[measurement] = missing
+  }
+
+  prove identical(readings, trusted)
+  counts = overlays.count(@overlays, @grades.size, readings)
+  prove counts.sure == @sure_votes(apple)
+    and counts.possible == @possible_votes(apple)
+    and counts.doubts == @doubts(apple)
+  assessments.from_counts(lost, counts)
+}
+
+// Each part of the assessment is what README.md says, in terms of what the trees can reach.
+pub spec fn Model.is_assessment(self, assessment: Assessment, apple: [F32]) -> Bool {
+  assessments.are_lost(assessment.lost, @ranges, apple)
+    and assessment.sure == @sure_votes(apple)
+    and assessment.possible == @possible_votes(apple)
+    and assessment.follows_from(@doubts(apple))
+}
+
+spec fn Model.sure_votes(self, apple: [F32]) -> List<Int> {
+  range_list(0, @grades.size)
+    .map(grade => reach.sure_votes(@trees, reach.trusted(@ranges, apple), grade))
+}
+
+spec fn Model.possible_votes(self, apple: [F32]) -> List<Int> {
+  range_list(0, @grades.size)
+    .map(grade => reach.possible_votes(@trees, reach.trusted(@ranges, apple), grade))
+}
+
+spec fn Model.doubts(self, apple: [F32]) -> List<Int> {
+  range_list(0, apple.size)
+    .map(at => reach.trees_in_doubt(@trees, reach.trusted(@ranges, apple), at))
+}
+
+// Whatever the lost readings really were, grading the apple with them gives a grade from its worst
+// to its best.
+pub proof fn real_grade_is_in_the_running(model: Model, apple: [F32], real: [F32]) {
+  require real.size == apple.size
+  require every at, value in apple {
+    reach.is_lost(model.ranges, apple, at) or identical(real[at], value)
+  }
+
+  claim if model.assess(apple) returns assessment and model.grade(real) returns verdict {
+    assessment.worst <= verdict.grade <= assessment.best
+  }
+
+  tally_is_between(model, apple, real)
+}
+
+// Trusted readings for just the measurements to retake always settle the apple.
+pub proof fn retaking_settles(model: Model, apple: [F32], retaken: [F32]) {
+  claim if model.assess(apple) returns first and model.assess(retaken) returns second {
+    if model.is_retake(retaken, apple, first.retake) { second.is_settled() }
+  }
+
+  if model.assess(apple) returns first and model.is_retake(retaken, apple, first.retake) {
+    second_is_settled(model, apple, first, retaken, model.assessment(retaken))
+  }
+}
+
+// `retaken` has trusted readings for these measurements, and the apple's own for the rest.
+pub spec fn Model.is_retake(self, retaken: [F32], apple: [F32], measurements: [Size]) -> Bool {
+  retaken.size == apple.size and every at, value in retaken {
+    if measurements.has(at) {
+      not reach.is_lost(@ranges, retaken, at)
+    } else {
+      identical(value, apple[at])
+    }
+  }
+}
+
+// An apple with nothing lost is settled at the grade that grading gives, and its sure and possible
+// votes are both its tally.
+pub proof fn nothing_lost_is_settled(model: Model, apple: [F32]) {
+  require every at in 0..apple.size { not reach.is_lost(model.ranges, apple, at) }
+  claim if model.assess(apple) returns assessment and model.grade(apple) returns verdict {
+    assessment.worst == assessment.best == verdict.grade
+      and assessment.sure == verdict.votes
+      and assessment.possible == verdict.votes
+  }
+
+  if apple.size == model.measurements.size {
+    tally_is_sure(model, apple)
+    own_grade_is_running(model, apple)
+    prove model.sure_votes(apple) == model.verdict(apple).votes
+  }
 }
 
 // Each grade has the votes of just the trees whose plain walk reaches it.

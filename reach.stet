@@ -62,3 +62,42 @@ pub spec fn possible_votes(forest: [Tree], readings: [F32], grade: Int) -> Int {
 pub spec fn trees_in_doubt(forest: [Tree], readings: [F32], measurement: Int) -> Int {
   forest.count(tree => doubts(tree, readings, measurement))
 }
+
+// The apple has each of the readings that isn't lost.
+pub spec fn agrees(apple: [F32], readings: [F32]) -> Bool {
+  apple.size == readings.size
+    and every at, value in readings { value.is_nan() or identical(apple[at], value) }
+}
+
+// Whatever the lost readings were, a walk ends at a grade that the tree can reach.
+pub proof fn walk_is_reached(tree: Tree, readings: [F32], apple: [F32]) {
+  require agrees(apple, readings)
+  claim can_reach(tree, readings, walk.vote(tree, apple))
+}
+
+pub proof fn only_the_walk_is_open(tree: Tree, readings: [F32]) {
+  require every value in readings { not value.is_nan() }
+  claim every grade: Size {
+    can_reach(tree, readings, grade) == (grade == walk.vote(tree, readings))
+  }
+}
+
+proof fn more_readings_reach_less(tree: Tree, readings: [F32], more: [F32]) {
+  require agrees(more, readings)
+  claim every grade: Size {
+    if can_reach(tree, more, grade) { can_reach(tree, readings, grade) }
+  }
+}
+
+// A tree has one grade left, once it has each lost reading that left it in doubt.
+pub proof fn retaking_unmixes(tree: Tree, readings: [F32], more: [F32]) {
+  require agrees(more, readings)
+  require every at, value in more { not (value.is_nan() and doubts(tree, readings, at)) }
+  claim not is_mixed(tree, more)
+
+  more_readings_reach_less(tree, readings, more)
+  if tree is :split(question, left, right) {
+    if opens_left(question, readings) { retaking_unmixes(left, readings, more) }
+    if opens_right(question, readings) { retaking_unmixes(right, readings, more) }
+  }
+}

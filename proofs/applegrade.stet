@@ -1,0 +1,79 @@
+// Why an assessment brackets the real grade, and why retaking settles it.
+part of applegrade
+
+// Each grade's real count is from its sure votes to its possible ones.
+proof fn tally_is_between(model: Model, apple: [F32], real: [F32]) {
+  spec readings = reach.trusted(model.ranges, apple)
+
+  require reach.agrees(real, readings)
+
+  claim every grade in 0..model.grades.size {
+    0
+      <= model.sure_votes(apple)[grade]
+      <= walk.votes_for(model.trees, real, grade)
+      <= model.possible_votes(apple)[grade]
+  }
+
+  prove every tree in model.trees { reach.can_reach(tree, readings, walk.vote(tree, real)) } by {
+    reach.walk_is_reached(tree, readings, real)
+  }
+}
+
+// So the running is never empty.
+proof fn own_grade_is_running(model: Model, apple: [F32]) {
+  spec sure = model.sure_votes(apple)
+  spec possible = model.possible_votes(apple)
+
+  require apple.size == model.measurements.size
+
+  claim every grade, count in sure { 0 <= count <= possible[grade] }
+  claim assessments.is_running(sure, possible, model.verdict(apple).grade)
+
+  tally_is_between(model, apple, apple)
+  walk.votes_add_up(model.verdict(apple).votes, model.trees, apple, model.measurements.size)
+}
+
+proof fn tally_is_sure(model: Model, apple: [F32]) {
+  require every at in 0..apple.size { not reach.is_lost(model.ranges, apple, at) }
+  claim model.is_tally(model.sure_votes(apple), apple)
+    and model.possible_votes(apple) == model.sure_votes(apple)
+
+  prove identical(reach.trusted(model.ranges, apple), apple)
+  prove every tree in model.trees {
+    every grade: Size {
+      reach.can_reach(tree, apple, grade) == (grade == walk.vote(tree, apple))
+    }
+  } by {
+    reach.only_the_walk_is_open(tree, apple)
+  }
+}
+
+proof fn second_is_settled(
+  model: Model,
+  apple: [F32],
+  first: Assessment,
+  retaken: [F32],
+  second: Assessment,
+) {
+  require apple.size == retaken.size == model.measurements.size
+  require model.is_assessment(first, apple), model.is_assessment(second, retaken)
+  require model.is_retake(retaken, apple, first.retake)
+  claim second.worst == second.best
+
+  if first.worst == first.best {
+    prove identical(retaken, apple)
+    return
+  }
+
+  (readings, more) = (reach.trusted(model.ranges, apple), reach.trusted(model.ranges, retaken))
+  prove reach.agrees(more, readings)
+  prove every at, value in more {
+    if value.is_nan() { reach.trees_in_doubt(model.trees, readings, at) == 0 }
+  }
+
+  prove every tree in model.trees { not reach.is_mixed(tree, more) } by {
+    reach.retaking_unmixes(tree, readings, more)
+  }
+
+  prove second.sure == second.possible
+}
