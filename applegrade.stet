@@ -241,8 +241,10 @@ pub fn Model.assess(self, apple: [F32]) -> Assessment fails WrongCount {
 
   claim if succeeds { @is_assessment(result, apple) }
 
-  // This follows from the claim above, but is short enough to prove a user's indexes.
-  claim if succeeds { @has_places(result) }
+  // These follow from the claim above, but are short enough to prove a user's indexes.
+  claim if succeeds { @has_grades_of(result) }
+  claim if succeeds { result.lost.all(at => at < @measurements.size) }
+  claim if succeeds { result.retake.all(at => at < @measurements.size) }
 
   @check_count(apple)
   @assessment(apple)
@@ -268,24 +270,31 @@ pub fn Model.assess_batch(self, apples: [List<F32>]) -> List<Assessment> fails B
     every at, assessment in result { @is_assessment(assessment, apples[at]) }
   }
 
-  // This follows from the claim above, but is short enough to prove a user's indexes.
-  claim if succeeds { result.all(assessment => @has_places(assessment)) }
+  // These follow from the claim above, but are short enough to prove a user's indexes.
+  claim if succeeds { result.all(one => @has_grades_of(one)) }
+
+  claim if succeeds {
+    result.all(one => one.lost.all(at => at < @measurements.size))
+  }
+
+  claim if succeeds {
+    result.all(one => one.retake.all(at => at < @measurements.size))
+  }
 
   @check_counts(apples)
   if @is_small(apples) { return apples.map(apple => @assessment(apple)) }
   assessed = parallel.map(apples, apple => @assessment(apple))
 
-  // As in `grade_batch`, this never fails, but a user's release needs it to prove their indexes.
-  if not assessed.all(assessment => @has_places(assessment)) { never }
+  // As in `grade_batch`, these never fail, but a user's release needs them to prove their indexes.
+  if not assessed.all(one => @has_grades_of(one)) { never }
+  if not assessed.all(one => one.lost.all(at => at < @measurements.size)) { never }
+  if not assessed.all(one => one.retake.all(at => at < @measurements.size)) { never }
   assessed
 }
 
-// Its grades and measurements can all be looked up.
-fn Model.has_places(self, assessment: Assessment) -> Bool {
+fn Model.has_grades_of(self, assessment: Assessment) -> Bool {
   assessment.worst <= assessment.best < @grades.size
     and assessment.sure.size == assessment.possible.size == @grades.size
-    and assessment.lost.all(measurement => measurement < @measurements.size)
-    and assessment.retake.all(measurement => measurement < @measurements.size)
 }
 
 fn Model.is_small(self, apples: [List<F32>]) -> Bool {
@@ -318,7 +327,9 @@ fn Model.assessment(self, apple: [F32]) -> Assessment {
   spec trusted = reach.trusted(@ranges, apple)
 
   require apple.size == @measurements.size
-  claim @has_places(result)
+  claim @has_grades_of(result)
+  claim result.lost.all(at => at < @measurements.size)
+  claim result.retake.all(at => at < @measurements.size)
   claim @is_assessment(result, apple)
 
   proof own_grade_is_running(self, apple)
@@ -345,7 +356,12 @@ fn Model.assessment(self, apple: [F32]) -> Assessment {
   prove counts.sure == @sure_votes(apple)
     and counts.possible == @possible_votes(apple)
     and counts.doubts == @doubts(apple)
-  assessments.from_counts(lost, counts)
+  assessment = assessments.from_counts(lost, counts)
+
+  // This is proved never to fail. But without it, a user's release can't prove their lookups of the
+  // measurements to retake.
+  if not assessment.retake.all(at => at < @measurements.size) { never }
+  assessment
 }
 
 // Each part of the assessment is what README.md says, in terms of what the trees can reach.

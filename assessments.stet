@@ -74,6 +74,7 @@ pub spec fn Assessment.follows_from(self, doubts: [Int]) -> Bool {
 // Returns the measurements that are missing or outside their ranges, in order.
 pub fn find_lost(ranges: [Range?], apple: [F32]) -> List<Size> {
   require apple.size == ranges.size
+  claim result.all(measurement => measurement < apple.size)
   claim are_lost(result, ranges, apple)
 
   var lost = List<Size>()
@@ -100,6 +101,7 @@ internal fn from_counts(take lost: List<Size>, take counts: Counts) -> Assessmen
   claim result.lost == old lost
     and result.sure == old counts.sure
     and result.possible == old counts.possible
+  claim result.worst <= result.best < result.possible.size
   claim result.follows_from(old counts.doubts)
 
   Counts { sure, possible, doubts } = take counts
@@ -114,6 +116,7 @@ fn ends_of_running(sure: [Int], possible: [Int]) -> (Size, Size) {
   proved require sure.size == possible.size
     and every grade, count in sure { 0 <= count <= possible[grade] }
   proved require any grade in 0..possible.size { is_running(sure, possible, grade) }
+  claim result.0 <= result.1 < possible.size
   claim are_ends(sure, possible, result.0, result.1)
 
   leader = winner(sure)

@@ -119,7 +119,9 @@ fn page_of(measurement: Size?) -> Size? { (try measurement) / page_size }
 internal simd fn count(overlays: [Overlay], grade_count: Size, readings: [F32]) -> Counts {
   proved require every overlay in overlays { overlay.can_count(readings.size, grade_count) }
   proved require trees_of(overlays).size <= 1 << 56
-  claim result.sure.size == grade_count and result.are_for(trees_of(overlays), readings)
+  claim result.sure.size == result.possible.size == grade_count
+    and result.doubts.size == readings.size
+  claim result.are_for(trees_of(overlays), readings)
 
   var pages = List.filled(readings.size.ceil_div(page_size), [F32(0); page_size])
   for measurement, value in readings {

@@ -5,7 +5,7 @@
 set -e
 
 testing/as_user.sh <<'STET'
-import orchard/applegrade { Model, Verdict }
+import orchard/applegrade { Assessment, Model, Verdict }
 
 fn load(text: Str) -> Model {
   claim never panics except ["deep recursion"]
@@ -44,6 +44,26 @@ fn leaves(model: Model, apple: [F32]) -> List<Int> {
   model.leaves(apple)
 }
 
+fn assess(model: Model, apple: [F32]) -> Assessment {
+  claim never panics
+  claim terminates
+  claim fails == (apple.size != model.measurements.size)
+  claim if succeeds { model.is_assessment(result, apple) }
+
+  model.assess(apple)
+}
+
+fn assess_batch(model: Model, apples: [List<F32>]) -> List<Assessment> {
+  claim never panics
+  claim terminates
+  claim fails == apples.any(apple => apple.size != model.measurements.size)
+  claim if succeeds {
+    result.size == apples.size and every at, apple in apples { result[at] == model.assess(apple) }
+  }
+
+  model.assess_batch(apples)
+}
+
 fn bins(model: Model, apples: [List<F32>]) -> List<Size> {
   claim if succeeds {
     result.size == apples.size and every bin in result { bin < model.grades.size }
@@ -56,5 +76,6 @@ fn main() {
   model = load("apple-model 1\nmeasurements weight\ngrades cull fancy\ntree\nvote fancy\nend")
   Console.print("{grade(model, [180.0]).votes} {grade_batch(model, [[180.0]])[0].votes}")
   Console.print("{leaves(model, [180.0])} {bins(model, [[180.0]])}")
+  Console.print("{assess(model, [F32.nan()]).sure} {assess_batch(model, [[180.0]])[0].sure}")
 }
 STET

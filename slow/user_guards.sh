@@ -1,7 +1,7 @@
 #!/bin/sh
-# A user who has to prove every index can look up a verdict's grade, alone or from a batch. The
-# prover only uses the package's short claims for that. Each way of getting a verdict has its own
-# function, so that one's indexes can't prove another's.
+# A user who has to prove every index can look up the names in a verdict or an assessment, alone or
+# from a batch. The prover only uses the package's short claims for that. Each way of getting one has
+# its own function, so that one's indexes can't prove another's.
 set -e
 
 "$(dirname "$0")/../testing/as_user.sh" <<'STET'
@@ -36,6 +36,46 @@ fn in_a_closure(model: Model, apples: [List<F32>]) {
   Console.print(labels.join(", "))
 }
 
+fn assessed_alone(model: Model, apple: [F32]) {
+  assessment = model.assess(apple)
+  Console.print("{model.grades[assessment.worst]} to {model.grades[assessment.best]}")
+  for grade, name in model.grades {
+    Console.print("{name} has {assessment.sure[grade]} to {assessment.possible[grade]}")
+  }
+
+  for at in assessment.lost { Console.print("lost {model.measurements[at]}") }
+  for at in assessment.retake { Console.print("retake {model.measurements[at]}") }
+}
+
+fn assessed_in_a_loop(model: Model, apples: [List<F32>]) {
+  for assessment in model.assess_batch(apples) {
+    Console.print("{model.grades[assessment.worst]} to {model.grades[assessment.best]}")
+    Console.print("{assessment.sure[assessment.worst]} {assessment.possible[assessment.best]}")
+    for at in assessment.lost { Console.print("lost {model.measurements[at]}") }
+    for at in assessment.retake { Console.print("retake {model.measurements[at]}") }
+  }
+}
+
+fn assessed_by_position(model: Model, apples: [List<F32>]) {
+  assessments = model.assess_batch(apples)
+  for at, apple in apples {
+    assessment = assessments[at]
+    Console.print("{apple} is {model.grades[assessment.worst]} to {model.grades[assessment.best]}")
+  }
+}
+
+fn assessed_in_a_closure(model: Model, apples: [List<F32>]) {
+  labels = model.assess_batch(apples)
+    .map(assessment => "{model.grades[assessment.worst]} to {model.grades[assessment.best]}")
+  Console.print(labels.join(", "))
+}
+
+fn ranges(model: Model) {
+  for at, name in model.measurements {
+    if model.ranges[at] is some(range) { Console.print("{name} {range.low} {range.high}") }
+  }
+}
+
 fn main() {
   model = Model.load("apple-model 1\nmeasurements weight\ngrades cull fancy\ntree\nvote fancy\nend")
   apples: List<List<F32>> = [[180.0], [90.0]]
@@ -43,5 +83,10 @@ fn main() {
   in_a_loop(model, apples)
   by_position(model, apples)
   in_a_closure(model, apples)
+  assessed_alone(model, [F32.nan()])
+  assessed_in_a_loop(model, apples)
+  assessed_by_position(model, apples)
+  assessed_in_a_closure(model, apples)
+  ranges(model)
 }
 STET
