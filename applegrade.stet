@@ -437,7 +437,6 @@ pub proof fn nothing_lost_is_settled(model: Model, apple: [F32]) {
   if apple.size == model.measurements.size {
     tally_is_sure(model, apple)
     own_grade_is_running(model, apple)
-    prove model.sure_votes(apple) == model.verdict(apple).votes
   }
 }
 

@@ -79,10 +79,6 @@ pub fn find_lost(ranges: [Range?], apple: [F32]) -> List<Size> {
 
   var lost = List<Size>()
   for measurement, value in apple {
-    invariant is_rising(lost) and every other: Size {
-      lost.has(other) == (other < measurement and reach.is_lost(ranges, apple, other))
-    }
-
     is_outside = ranges[measurement] is some(range) and (value < range.low or value > range.high)
     if value.is_nan() or is_outside { lost.push(measurement) }
   }

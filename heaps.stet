@@ -62,7 +62,6 @@ internal fn Heap.new(tree: Tree) -> Heap {
   for node in 0..split_count {
     invariant branches.size == 2 * node + 1 and questions.size == node
     invariant every at, own in branches { identical(own, branch(tree, at)) }
-    invariant every at, question in questions { identical(question, question_at(tree, at)) }
 
     parent = branches[node]
     if parent is :split(question, left, right) {

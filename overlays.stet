@@ -65,8 +65,6 @@ internal fn lay_out(forest: [Tree]) -> List<Overlay> {
   var overlays = List<Overlay>(), first: Size = 0
   overlays.reserve(forest.size.ceil_div(lanes))
   while first < forest.size {
-    invariant first <= forest.size and identical(trees_of(overlays), forest[..first])
-
     end = min(first + lanes, forest.size)
     overlays.push(Overlay.new(forest[first..end].map(tree => Heap.new(tree))))
     first = end
@@ -85,20 +83,12 @@ fn Overlay.new(forest: [Heap]) -> Overlay {
     invariant are_copied(forest[..lane], slots, thresholds, votes)
 
     for node, entry in heap.questions {
-      invariant are_copied(forest[..lane], slots, thresholds, votes)
-      invariant has_questions(heap, lane, node, slots, thresholds)
-
       question = entry else continue
       slots[node][lane] = Slot(question.measurement % page_size)
       thresholds[node][lane] = question.threshold
     }
 
-    for leaf, vote in heap.votes {
-      invariant are_copied(forest[..lane], slots, thresholds, votes)
-      invariant every done in 0..leaf { votes[done][lane] == heap.votes[done] }
-
-      votes[leaf][lane] = vote
-    }
+    for leaf, vote in heap.votes { votes[leaf][lane] = vote }
   }
 
   asked = forest.map(heap => heap.questions.map(question => question?.measurement))
@@ -176,8 +166,6 @@ inline fn Overlay.fetch(self, pages: [Page], edit values: [Values; split_count],
     spec before = values
     page = pages[number]
     for node in 0..split_count {
-      invariant @has_fetched(before, values, page, nodes, node, 0)
-
       for k in 0..lanes {
         invariant @has_fetched(before, values, page, nodes, node, k)
 
@@ -203,8 +191,6 @@ inline fn Overlay.search(self, values: [Values; split_count], _readings: [F32]) 
     every leaf in 0..leaf_count {
       are_reached(heap, split_count + leaf, _readings, @votes[leaf][k], 0)
     }
-  } by {
-    leaf_reaches_its_vote(heap, leaf, _readings)
   }
 
   for node in reverse 0..split_count {

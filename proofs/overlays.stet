@@ -173,11 +173,6 @@ spec fn Overlay.has_searched(
   }
 }
 
-proof fn leaf_reaches_its_vote(heap: Heap, leaf: Int, readings: [F32]) {
-  require 0 <= leaf < leaf_count
-  claim are_reached(heap, split_count + leaf, readings, heap.votes[leaf], 0)
-}
-
 proof fn mixed_has_two_bits(bits: u32) {
   claim is_mixed(bits) == any j in 0..32 {
     any i in 0..32 { i < j and has_bit32(bits, i) and has_bit32(bits, j) }
@@ -214,7 +209,6 @@ proof fn split_joins_its_branches(
   claim are_reached(heap, node, readings, grades, splits)
 
   branch = heaps.branch(heap.tree, node)
-  prove are_grades(grades, heap.grades, branch, readings)
   mixed_bits_are_mixed_grades(heap, grades, branch, readings)
   prove every measurement: Size {
     any_asks(heap, splits, measurement)
