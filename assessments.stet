@@ -17,7 +17,11 @@ pub data Assessment {
 }
 
 // The apple would get the same grade, whatever its lost readings were.
-pub fn Assessment.is_settled(self) -> Bool { @worst == @best }
+pub fn Assessment.is_settled(self) -> Bool {
+  claim result == (@worst == @best)
+
+  @worst == @best
+}
 
 pub spec fn is_running(sure: [Int], possible: [Int], grade: Int) -> Bool {
   0 <= grade < possible.size and possible[grade] > 0 and every other, count in sure {
