@@ -1,5 +1,5 @@
 # applegrade
-Grades apples from their measurements, by the votes of hundreds of small decision trees. It loads and checks a model, and returns each apple's grade and tally. Vector instructions evaluate hundreds of trees at a time, so with 300 trees an apple takes about a quarter of a microsecond, and a batch of 50,000 about 5 ms on four cores.
+Grades apples from their measurements, by the votes of hundreds of small decision trees. It loads and checks a model, and returns each apple's grade and tally. Vector instructions evaluate hundreds of trees at a time, so with 300 trees an apple takes about a quarter of a microsecond, and a batch of 50,000 about 5 ms on four cores. If a reading is lost, it can also say whether that could change the grade, and what to measure again.
 
 ## Using it
 Add this folder to your program with `stet add PATH orchard/applegrade`.
@@ -40,26 +40,100 @@ juice [0, 2, 0]
 cull [1, 0, 1]
 ```
 
-An apple is a list of F32s, in the order of `model.measurements`. Grading never changes a model.
+An apple is a list of F32s, in the order of `model.measurements`. Grading and assessing never change a model.
 
 | Call | What it returns | It fails with |
 |-|-|-|
-| `Model.load(text)` | A model, with its `measurements`, `grades` and `tree_count` | `ModelError`, which has the line and the problem |
+| `Model.load(text)` | A model, with its `measurements`, `grades`, `ranges` and `tree_count` | `ModelError`, which has the line and the problem |
 | `model.grade(apple)` | A `Verdict`. Its `grade` is a position in `model.grades`, and its `votes` has a count for each grade | `WrongCount`, if the apple has too few or too many measurements |
 | `model.grade_batch(apples)` | The same verdict for each apple, in order. Idle cores share a large batch, and `STET_CORES=1` keeps it on one | `BadApple`, for the first such apple. None are graded |
 | `model.leaves(apple)` | The leaf that each tree selects, counting its `vote` lines from 0 | `WrongCount` |
+| `model.assess(apple)` | An `Assessment` of what its lost readings could change, as below | `WrongCount` |
+| `model.assess_batch(apples)` | The same assessment for each apple, in order. Cores share it as they do `grade_batch` | `BadApple`, for the first such apple. None are assessed |
 
-The demo makes up a model of 300 trees and 50,000 apples, and grades them:
+The demo makes up a model of 300 trees and 50,000 apples, and grades them. It loses one reading in a hundred, and shows how many of those apples are settled anyway and how many go round again:
 
     stet build demo/main.stet -o tmp/demo && tmp/demo
+
+## Lost readings
+Grading gives every apple a grade, even from a reading that's missing or absurd. An assessment says whether such a reading matters. This sorter packs the apples that are settled, and sends the others round again.
+```stet
+import orchard/applegrade { Model, missing }
+
+const model_text = """
+  apple-model 1
+  measurements weight_g blemish_mm2
+  grades cull juice fancy
+  trust weight_g 40 600
+  trust blemish_mm2 0 2000
+
+  tree
+    if weight_g <= 120
+      vote juice
+    else
+      vote fancy
+  tree
+    if blemish_mm2 <= 90 or missing
+      vote fancy
+    else
+      vote cull
+  end
+  """
+
+fn main() {
+  model = Model.load(model_text)
+  apples: List<List<F32>> = [[180.0, 5.0], [missing, 200.0], [180.0, -1.0], [0.0, 5.0]]
+
+  var with_losses = 0, again = 0
+  for assessment in model.assess_batch(apples) {
+    if not assessment.lost.is_empty() { with_losses += 1 }
+    if assessment.is_settled() {
+      Console.print("pack as {model.grades[assessment.worst]}")
+      continue
+    }
+
+    again += 1
+    Console.print("{model.grades[assessment.worst]} to {model.grades[assessment.best]}")
+    for at in assessment.retake { Console.print("  retake {model.measurements[at]}") }
+  }
+
+  Console.print("{with_losses} lost a reading, and {again} of those go round again")
+}
+```
+```text
+pack as fancy
+pack as cull
+cull to fancy
+  retake blemish_mm2
+juice to fancy
+  retake weight_g
+3 lost a reading, and 2 of those go round again
+```
+
+A reading is **lost** if it's missing, or outside its measurement's trusted range. One that's right on a bound is trusted. `model.ranges` has each measurement's `Range`, with its `low` and `high`, or none. Grading and `model.leaves` ignore the ranges.
+
+At a split on a lost reading, a tree **can reach** both branches, whatever `or missing`, the range or an earlier split says. Any other split is followed as in grading.
+
+| An assessment's | Holds |
+|-|-|
+| `lost` | The lost measurements, as positions in `model.measurements` and in that order, even those that no tree uses |
+| `sure` | For each grade, the number of trees that can reach it and no other |
+| `possible` | For each grade, the number of trees that can reach it at all |
+| `worst`, `best` | The worst and the best grade in the running, as positions in `model.grades`. `is_settled()` says that they're the same |
+| `retake` | Nothing, if the apple is settled. Otherwise each lost measurement that leaves a tree in doubt. The one that leaves the most trees comes first, and ties go in the model's order |
+
+A grade is **in the running** if its possible votes are more than zero, more than each worse grade's sure votes, and at least each better grade's sure votes. A lost measurement **leaves a tree in doubt** if the tree can reach a split on it, from which more than one grade can be reached.
+
+**A grade in the running isn't always one that some real reading would give.** Each split is opened by itself, so its votes may need one reading to be both high and low. An assessment errs toward measuring again: the real grade is always from worst to best, but an apple may go round again and get the grade that any reading would have given it.
 
 ## The model format
 A model is text, like the one above. It has these lines, in this order:
 1. `apple-model 1`.
 2. `measurements` and their names. A name is one word, and can't be listed twice.
 3. `grades` and their names, **from worst to best**.
-4. One or more trees, each after a line that says `tree`. A tree is either `vote GRADE`, or `if MEASUREMENT <= NUMBER`, a tree, `else` and another tree.
-5. `end`, so that a file that was cut short can't pass for a smaller model.
+4. Any lines `trust MEASUREMENT LOW HIGH`, in any order, and at most one for each measurement. The bounds are read and rounded like thresholds, and LOW can't then be above HIGH.
+5. One or more trees, each after a line that says `tree`. A tree is either `vote GRADE`, or `if MEASUREMENT <= NUMBER`, a tree, `else` and another tree.
+6. `end`, so that a file that was cut short can't pass for a smaller model.
 
 Indentation, blank lines and lines that start with `#` are ignored. On any line, a `#` that's a whole word starts a comment, as in `grades cull fancy # worst first`. It and the rest of that line are ignored, and what's left has to be a good line by itself. That has two limits:
 - Except at the start of a line, a `#` in a longer word is part of that word, so that `#1` can be a grade. So `#grams` after a list of names is one more name. Write `# grams`.
@@ -81,6 +155,8 @@ Each tree has a bit mask of its possible leaves. Comparisons clear the leaves th
 
 `model.leaves` has to tell every leaf apart, so it has its own smaller and slower layout, with a tree in each of 16 lanes (blocks.stet).
 
+An apple with nothing lost is assessed by grading it. For the others, every tree is padded to five full levels (heaps.stet), and 16 at a time are searched from their leaves up, with a bit for each grade that a branch can reach (overlays.stet). That takes as long however many readings are lost. The padding costs about 300 bytes and 0.4 µs of loading for each tree, however small.
+
 bench/packhouse.stet builds like the demo. It trains a model of 300 trees, 12 measurements and 5 grades, which loads in 7 ms and takes about 1 MB. These are its times on a 2.1 GHz Xeon, where they vary by a fifth from run to run:
 
 | | AVX-512 | AVX2 |
@@ -88,21 +164,27 @@ bench/packhouse.stet builds like the demo. It trains a model of 300 trees, 12 me
 | 5,000,000 apples in batches of 50,000, on four cores | 0.55 s | 1.2 s |
 | The same on one core | 1.15 s | 2.9 s |
 | 1,000,000 apples one at a time | 0.23 s | 0.6 s |
+| Assessing 50,000 apples with nothing lost, on one core | 0.017 s | 0.035 s |
+| The same when each has lost a reading | 0.16 s | 0.35 s |
 
-It peaks at 12 MB, of which a batch's apples and verdicts are 7.6 MB. bench/main.stet times other shapes of model beside a plain walk. The package gains the most when many splits ask about each measurement. With thousands of measurements or grades, a plain walk is faster. Other processors haven't been timed.
+Grading peaks at 12 MB, of which a batch's apples and verdicts are 7.6 MB. bench/main.stet times other shapes of model beside a plain walk. The package gains the most when many splits ask about each measurement. With thousands of measurements or grades, a plain walk is faster. Other processors haven't been timed.
 
 ## What's proved
-These hold for every model and every apple. The claims are in applegrade.stet, and they're stated in terms of a plain walk (walk.stet) and the model format (format.stet).
+These hold for every model and every apple. The claims are in applegrade.stet, and they're stated in terms of a plain walk (walk.stet), what a tree can reach (reach.stet) and the model format (format.stet).
 - **Leaves.** `model.leaves` returns the leaf that a plain walk reaches in each tree, even when a measurement is right on a threshold, infinite or missing.
 - **Votes.** A grade's count is the number of trees whose plain walk votes for it. So every tree votes exactly once, for the grade of the leaf that `model.leaves` returns.
 - **The grade** has the most votes, and every worse grade has fewer. At least one tree voted for it.
-- **Batches.** An apple gets the same verdict anywhere in any batch as it does alone.
+- **Assessments.** Each part of an assessment is as the table above says.
+- **The real grade.** Whatever the lost readings really were, grading the apple with them gives a grade from its worst to its best.
+- **Retaking.** Trusted readings for just the measurements to retake always settle the apple.
+- **Nothing lost.** Such an apple is settled at the grade that grading gives, and its sure and possible votes are both its tally.
+- **Batches.** An apple gets the same verdict and the same assessment anywhere in any batch as it does alone.
 - **Refusals.** An apple is refused exactly when it has the wrong number of measurements, and a batch exactly when it has such an apple. The error gives the first one's position, and both counts.
-- **Loading.** A text loads exactly when all of it follows the model format, with finite thresholds and no tree deeper than `max_depth`. The model then has the names and the trees as they're written. So one that's malformed or cut short is refused, and no name comes from a comment.
-- **No crashes.** Each call in the table above ends, and never panics. That covers every index, shift and size in the vector layout.
+- **Loading.** A text loads exactly when all of it follows the model format, with finite thresholds and bounds, no range that's backward or repeated, and no tree deeper than `max_depth`. The model then has the names, the ranges and the trees as they're written. So one that's malformed or cut short is refused, and no name comes from a comment.
+- **No crashes.** Each call in the first table ends, and never panics. That covers every index, shift and size in the vector layout.
 
 The proofs stop here:
-- They take the standard library's word for how a text is split into lines and words, and which float a number stands for. They also rely on it for the order of a batch that cores share.
+- They take the standard library's word for how a text is split into lines and words, and which float a number stands for. They also rely on it for the order of a batch that cores share, and for sorting the measurements to retake.
 - They're about the source code, and not the vector instructions that the compiler picks. They say nothing about time or memory, and leave out running out of memory, or of stack while loading recurses five levels deep.
 - Grading is proved to find each tree's vote, and not its very leaf, since leaves that vote alike may share a bit.
 - There's no checksum, so a model with a changed digit is just another good model.
@@ -113,13 +195,14 @@ The lemmas are in proofs/. Some guards that the proofs rule out are still compil
 - The first `stet add` on a machine proves much of this again, which takes over a minute. A plain release then needs none of it.
 - Your own claims can rest on these, and your release then proves the ones that they need. `stet prove deps` proves them all.
 - Under `must only panic explicitly`, `model.grades[verdict.grade]` and `verdict.votes[verdict.grade]` are proved for a verdict from `grade` or `grade_batch`. For that, a large batch's verdicts are checked again on every call, though the check is proved never to fail.
+- So are the lookups of an assessment's `worst` and `best` in `model.grades`, and of its `lost` and `retake` in `model.measurements`, alone or from a batch. Those have checks of the same kind.
 - Code under `must not panic` can't call the package. That line doesn't use the package's longer claims to rule out its guards, and loading has no proved limit on its stack. A function that grades apples can say `claim never panics` instead.
 
 ## What's only tested
 - Which line and problem a refused model reports, and the wording of errors.
 - That `max_depth` is five, and that CR LF and a byte order mark make no difference.
 - That adding a comment to a line's text changes nothing else. The proofs start from the line's words, and ignore those from a lone `#` on.
-- That optimized builds give the same answers. test/full_size.sh checks 50,000 apples, with the processor's own vector instructions and on several cores.
-- That the example above releases and prints what's shown, with or without `must only panic explicitly` (slow/readme_example.sh), and that a user's claims and indexes can be proved (the other scripts in slow/).
+- That optimized builds give the same answers. test/full_size.sh grades and assesses 50,000 apples, with the processor's own vector instructions and on several cores.
+- That the examples above release and print what's shown, with or without `must only panic explicitly` (slow/readme_example.sh), and that a user's claims and indexes can be proved (the other scripts in slow/).
 
-The tests have a plain walk of their own, testing/plain.stet, which shares no code with the package or its claims. The two are compared on generated models, with measurements that are on a threshold, one float to either side, infinite or missing. That would also catch a slip that walk.stet or format.stet shared with the code.
+The tests have a plain walk and a plain assessment of their own, in testing/plain.stet, which shares no code with the package or its claims. The two are compared on generated models, with measurements that are on a threshold, one float to either side, infinite or missing. That would also catch a slip that walk.stet, reach.stet or format.stet shared with the code.

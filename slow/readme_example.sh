@@ -1,15 +1,24 @@
 #!/bin/sh
-# Releases README.md's example as a user would, from a project of its own. That release has to prove
-# any `proved require` on one of the package's `pub` functions, and all that it rests on, which is
-# slow and may fail there. So those functions are `internal`.
+# Releases README.md's examples as a user would, each from a project of its own. That release has to
+# prove any `proved require` on one of the package's `pub` functions, and all that it rests on, which
+# is slow and may fail there. So those functions are `internal`.
 set -e
 cd "$(dirname "$0")/.."
 
-block() { sed -n "/^\`\`\`$1\$/,/^\`\`\`\$/p" README.md | sed '1d;$d'; }
+# Prints the README's block of this language that has this number.
+block() {
+  awk -v fence="\`\`\`$1" -v wanted="$2" '
+    $0 == "```" { inside = 0 }
+    inside { print }
+    $0 == fence { inside = ++seen == wanted }
+  ' README.md
+}
 
-# A careful sorter has to prove the example's index.
-for first_line in "" "must only panic explicitly"; do
-  printed=$({ echo "$first_line"; block stet; } | testing/as_user.sh)
-  echo "$printed"
-  test "$printed" = "$(block text)"
+# A careful sorter has to prove the examples' indexes.
+for example in 1 2; do
+  for first_line in "" "must only panic explicitly"; do
+    printed=$({ echo "$first_line"; block stet $example; } | testing/as_user.sh)
+    echo "$printed"
+    test "$printed" = "$(block text $example)"
+  done
 done
