@@ -1,7 +1,9 @@
 # Notes
 
 ## Open questions
-None.
+- Does "loading may take twice as long" as before assessments hold for any model, or for the
+  packhouse's? It's taken to mean models whose trees have splits. One whose trees are each a bare
+  `vote` takes about four times as long, which is 0.15 s for 300,000 of them.
 
 ## Rules that must always hold
 1. Each tree picks the leaf that I'd reach by walking its branches by hand, even when a measurement
