@@ -64,12 +64,14 @@ pub type Model {
   pub readonly measurements: List<Text>,
   pub readonly grades: List<Text>,    // These go from worst to best.
   pub readonly ranges: List<Range?>,  // Each measurement's trusted range, if it has one.
+  // The number that's used where its reading is missing, if any.
+  pub readonly stand_ins: List<F32?>,
   pub readonly tree_count: Size,
   trees: ProofOnly<List<Tree>>,  // The trees as they were read, which only claims need.
   sections: List<Section>,
   blocks: List<Block>,
   overlays: List<Overlay>,
-} where grades.size > 0 and tree_count > 0 and ranges.size == measurements.size
+} where grades.size > 0 and tree_count > 0 and ranges.size == stand_ins.size == measurements.size
   claim @measurements.size > 0 and @trees.size == @tree_count
   claim every tree in @trees { is_sound(tree, max_depth, @measurements.size, @grades.size) }
   claim every tree in @trees {
@@ -95,6 +97,7 @@ pub fn Model.load(text: Str) -> Model fails ModelError {
       measurements: result.measurements,
       grades: result.grades,
       ranges: result.ranges,
+      stand_ins: result.stand_ins,
       trees: result.trees,
     })
   }
@@ -111,6 +114,7 @@ pub fn Model.load(text: Str) -> Model fails ModelError {
       and result.measurements == written.measurements
       and result.grades == written.grades
       and identical(result.ranges, written.ranges)
+      and identical(result.stand_ins, written.stand_ins)
       and identical(result.trees, written.trees)
   }
 
@@ -130,6 +134,7 @@ pub fn Model.load(text: Str) -> Model fails ModelError {
     measurements: forest.measurements,
     grades: forest.grades,
     ranges: forest.ranges,
+    stand_ins: forest.stand_ins,
     tree_count: forest.trees.size,
     trees: proof_only(forest.trees),
     sections: sections.lay_out(forest.trees, forest.grades.size),

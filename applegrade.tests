@@ -550,3 +550,64 @@ test "a batch isn't assessed if an apple has the wrong number of measurements" {
     count: WrongCount { needed: 3, given: 2 },
   }
 }
+
+const assuming = """
+  apple-model 1
+  measurements weight russet brix
+  grades cull juice fancy
+  assume russet 2
+  trust weight 40 600
+  assume weight 170
+  tree
+    if weight <= 120 or missing
+      vote juice
+    else
+      vote fancy
+  tree
+    if russet <= 10
+      vote fancy
+    else
+      if russet <= 25
+        vote juice
+      else
+        vote cull
+  tree
+    if russet <= 25
+      if brix <= 11
+        vote juice
+      else
+        vote fancy
+    else
+      vote cull
+  end
+  """
+
+fn with_line_6(line: Str) -> Text { assuming.replace("assume weight 170", line) }
+
+test "a program can read a model's stand-ins" {
+  text = each(assuming, with_line_6("assume weight 1.7e2 # the median"))
+  expect Model.load(text).stand_ins == [170.0, 2.0, none]
+}
+
+test "a bad `assume` line is refused with its line" {
+  (line, problem) = each(
+    ("assume color 1", Problem.unknown_measurement("color")),
+    ("assume russet 2", Problem.repeated_stand_in("russet")),
+    ("assume weight 1e39", Problem.bad_threshold("1e39")),
+    ("assume weight missing", Problem.bad_threshold("missing")),
+    ("assume weight 170 180", Problem.expected("`assume MEASUREMENT NUMBER`")),
+    ("assume weight # 170", Problem.expected("`assume MEASUREMENT NUMBER`")),
+  )
+
+  _ = Model.load(with_line_6(line)) catch e {
+    expect e == ModelError { line: 6, problem }
+    return
+  }
+
+  panic("the model loaded")
+}
+
+test "an `assume` line after the first tree is refused" {
+  text = assuming.replace("vote fancy\ntree", "vote fancy\nassume brix 13\ntree")
+  expect Model.load(text) fails ModelError { line: 12, problem: :expected("`tree` or `end`") }
+}

@@ -42,6 +42,7 @@ pub spec fn spell(lines: [Words], forest: Forest) -> Bool {
     and lists(lines[1], "measurements", forest.measurements)
     and lists(lines[2], "grades", forest.grades)
     and give_ranges(lines[3..first_tree(lines)], forest.ranges, forest.measurements)
+    and give_stand_ins(lines[3..first_tree(lines)], forest.stand_ins, forest.measurements)
     and have_trees(lines, first_tree(lines), forest.trees, forest.measurements, forest.grades)
     and lines[lines.size - 1] == ["end"]
 }
@@ -56,30 +57,35 @@ pub spec fn lists(words: Words, keyword: [u8], names: [Text]) -> Bool {
     }
 }
 
-// The trees start after the first three lines, and any `trust` lines that follow those.
+// The trees start after the first three lines, and any `trust` and `assume` lines that follow
+// those.
 pub spec fn first_tree(lines: [Words]) -> Int {
   claim result >= 3
 
   if lines.size < 3 { return 3 }
-  3 + (lines[3..].find_where(words => not starts_with(words, "trust")) else lines.size - 3)
+  3 + (lines[3..].find_where(words => not is_setting(words)) else lines.size - 3)
+}
+
+pub spec fn is_setting(words: Words) -> Bool {
+  starts_with(words, "trust") or starts_with(words, "assume")
 }
 
 pub spec fn starts_with(words: Words, keyword: [u8]) -> Bool {
   words.size > 0 and words[0] == keyword
 }
 
-// Each line gives one of the ranges, and each range is given by just one line.
+// Each `trust` line gives one of the ranges, and each range is given by just one line.
 pub spec fn give_ranges(lines: [Words], ranges: [Range?], measurements: [Text]) -> Bool {
   ranges.size == measurements.size
     and (every words in lines {
-      any at, name in measurements { trusts(words, name, ranges[at]) }
+      if starts_with(words, "trust") {
+        any at, name in measurements { trusts(words, name, ranges[at]) }
+      }
     })
     and (every at, name in measurements {
       ranges[at] is none or any words in lines { trusts(words, name, ranges[at]) }
     })
-    and every j in 0..lines.size {
-      every i in 0..j { lines[i].get(1) != lines[j].get(1) }
-    }
+    and never_repeat(lines, "trust")
 }
 
 pub spec fn trusts(words: Words, name: Text, range: Range?) -> Bool {
@@ -89,6 +95,40 @@ pub spec fn trusts(words: Words, name: Text, range: Range?) -> Bool {
     and words[1] == name
     and identical(number_in(words[2]), some(low))
     and identical(number_in(words[3]), some(high))
+}
+
+// Each `assume` line gives one of the stand-ins, and each stand-in is given by just one line.
+pub spec fn give_stand_ins(lines: [Words], stand_ins: [F32?], measurements: [Text]) -> Bool {
+  stand_ins.size == measurements.size
+    and (every words in lines {
+      if starts_with(words, "assume") {
+        any at, name in measurements { assumes(words, name, stand_ins[at]) }
+      }
+    })
+    and (every at, name in measurements {
+      stand_ins[at] is none or any words in lines { assumes(words, name, stand_ins[at]) }
+    })
+    and never_repeat(lines, "assume")
+}
+
+pub spec fn assumes(words: Words, name: Text, stand_in: F32?) -> Bool {
+  stand_in is some(number)
+    and number.is_finite()
+    and words.size == 3
+    and words[0] == "assume"
+    and words[1] == name
+    and identical(number_in(words[2]), stand_in)
+}
+
+// No two lines that start with this keyword are about the same measurement.
+pub spec fn never_repeat(lines: [Words], keyword: [u8]) -> Bool {
+  every j in 0..lines.size {
+    every i in 0..j {
+      if starts_with(lines[i], keyword) and starts_with(lines[j], keyword) {
+        lines[i].get(1) != lines[j].get(1)
+      }
+    }
+  }
 }
 
 // These trees follow one another from line `at`, each after a line that says `tree`.

@@ -20,6 +20,7 @@ pub type Problem =
   | text_after_end
   | repeated_range(Text)
   | backward_range(Text)
+  | repeated_stand_in(Text)
 
 pub ModelError is Shown {
   fn text(self) -> Text {
@@ -34,6 +35,7 @@ pub ModelError is Shown {
       :text_after_end => "there's more text after `end`"
       :repeated_range(name) => "`{name}` already has a trusted range"
       :backward_range(name) => "the trusted range of `{name}` starts above where it ends"
+      :repeated_stand_in(name) => "`{name}` already has a stand-in"
     }
 
     "line {@line}: {reason}"
@@ -43,7 +45,8 @@ pub ModelError is Shown {
 pub fn read_forest(text: Str) -> Forest fails ModelError {
   claim if succeeds { result.measurements.size > 0 and result.grades.size > 0 }
   claim if succeeds {
-    result.trees.size > 0 and result.ranges.size == result.measurements.size
+    result.trees.size > 0
+      and result.ranges.size == result.stand_ins.size == result.measurements.size
   }
 
   claim if succeeds {
@@ -66,7 +69,7 @@ pub fn read_forest(text: Str) -> Forest fails ModelError {
   if lines.next() is not ["apple-model", "1"] { fail lines.error(:expected("`apple-model 1`")) }
   measurements = read_names(edit lines, "measurements")
   grades = read_names(edit lines, "grades")
-  ranges = read_ranges(edit lines, measurements)
+  (ranges, stand_ins) = read_settings(edit lines, measurements)
   spec start = format.first_tree(lines.statements())
 
   var forest = List<Tree>()
@@ -101,7 +104,13 @@ pub fn read_forest(text: Str) -> Forest fails ModelError {
   }
 
   if lines.next_if_any() is not none { fail lines.error(:text_after_end) }
-  Forest { measurements: measurements.keys(), grades: grades.keys(), ranges, trees: forest }
+  Forest {
+    measurements: measurements.keys(),
+    grades: grades.keys(),
+    ranges,
+    stand_ins,
+    trees: forest,
+  }
 }
 
 // A line that ended any other way would run on into the next, so a comment could hide whole trees.
@@ -158,40 +167,58 @@ fn read_names(edit lines: Lines, keyword: Str) -> Names fails ModelError {
   names
 }
 
-// Reads any `trust` lines that come next, and returns each measurement's range.
-fn read_ranges(edit lines: Lines, measurements: Names) -> List<Range?> fails ModelError {
+// Reads any `trust` and `assume` lines that come next, and returns each measurement's range and
+// stand-in.
+fn read_settings(edit lines: Lines, measurements: Names) -> (List<Range?>, List<F32?>)
+    fails ModelError {
   spec statements = (old lines).statements()
   spec end = format.first_tree(statements)
 
   proved require every _, place in measurements { place < measurements.size }
   proved require are_in_order(measurements) and lines.position() == 3 <= lines.statements().size
   claim lines.all == old lines.all
-  claim if succeeds { result.size == measurements.size }
+  claim if succeeds { result.0.size == result.1.size == measurements.size }
   claim if succeeds {
-    lines.position() == end and format.give_ranges(statements[3..end], result, measurements.keys())
+    lines.position() == end
+      and format.give_ranges(statements[3..end], result.0, measurements.keys())
+      and format.give_stand_ins(statements[3..end], result.1, measurements.keys())
   }
 
-  // It accepts any good ranges that are written here.
-  claim every written: List<Range?> {
-    if format.give_ranges(statements[3..end], written, measurements.keys()) { succeeds }
+  // It accepts any good ranges and stand-ins that are written here.
+  claim every written: Forest {
+    if format.give_ranges(statements[3..end], written.ranges, measurements.keys())
+        and format.give_stand_ins(statements[3..end], written.stand_ins, measurements.keys()) {
+      succeeds
+    }
   }
 
   var ranges = List<Range?>.filled(measurements.size, none)
-  while lines.next_starting_with("trust") is some(words) {
+  var stand_ins = List<F32?>.filled(measurements.size, none)
+  loop {
     invariant lines.all == old lines.all and 3 <= lines.position() <= end
     invariant format.give_ranges(statements[3..lines.position()], ranges, measurements.keys())
+    invariant format.give_stand_ins(statements[3..lines.position()], stand_ins, measurements.keys())
     decreases lines.all.size - lines.done
 
-    [_, name, first, last] = words else fail lines.error(:expected("`trust MEASUREMENT LOW HIGH`"))
-    measurement = measurements.get(name) else fail lines.error(:unknown_measurement(name))
-    if ranges[measurement] is not none { fail lines.error(:repeated_range(name)) }
-    low = read_threshold(first) else fail lines.error(:bad_threshold(first))
-    high = read_threshold(last) else fail lines.error(:bad_threshold(last))
-    if low > high { fail lines.error(:backward_range(name)) }
-    ranges[measurement] = Range { low, high }
+    if lines.next_starting_with("trust") is some(words) {
+      [_, name, first, last] =
+        words else fail lines.error(:expected("`trust MEASUREMENT LOW HIGH`"))
+      measurement = measurements.get(name) else fail lines.error(:unknown_measurement(name))
+      if ranges[measurement] is not none { fail lines.error(:repeated_range(name)) }
+      low = read_threshold(first) else fail lines.error(:bad_threshold(first))
+      high = read_threshold(last) else fail lines.error(:bad_threshold(last))
+      if low > high { fail lines.error(:backward_range(name)) }
+      ranges[measurement] = Range { low, high }
+    } else if lines.next_starting_with("assume") is some(words) {
+      [_, name, number] = words else fail lines.error(:expected("`assume MEASUREMENT NUMBER`"))
+      measurement = measurements.get(name) else fail lines.error(:unknown_measurement(name))
+      if stand_ins[measurement] is not none { fail lines.error(:repeated_stand_in(name)) }
+      stand_in = read_threshold(number) else fail lines.error(:bad_threshold(number))
+      stand_ins[measurement] = stand_in
+    } else {
+      return (ranges, stand_ins)
+    }
   }
-
-  ranges
 }
 
 // How many more splits a path may have.

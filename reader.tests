@@ -36,6 +36,7 @@ test "a model is read as it's written" {
     measurements: ["weight", "color"],
     grades: ["cull", "fancy"],
     ranges: [none, none],
+    stand_ins: [none, none],
     trees: [:split(weight, :vote(0), :split(color, :vote(0), :vote(1))), :vote(1)],
   }
 }
@@ -145,6 +146,7 @@ test "a # in a longer word is part of that word, unless it starts a line" {
     measurements: ["weight", "color", word],
     grades: ["cull", word, "fancy"],
     ranges: [none, none, none],
+    stand_ins: [none, none, none],
     trees: [:vote(1)],
   }
 
@@ -175,7 +177,7 @@ test "a split has only two forms" {
 }
 
 // The first of these lines is line 4.
-fn with_ranges(lines: Str) -> Text { "{header}{lines}\ntree\nvote cull\nend\n" }
+fn with_settings(lines: Str) -> Text { "{header}{lines}\ntree\nvote cull\nend\n" }
 
 test "ranges may come in any order, among comments and blank lines" {
   lines = each(
@@ -183,42 +185,77 @@ test "ranges may come in any order, among comments and blank lines" {
     "# Sensors.\ntrust color -1 0.1 # trust color 0 0\n\n\ttrust weight 40 600\n# trust size 0 1",
   )
 
-  expect read_forest(with_ranges(lines)).ranges
+  expect read_forest(with_settings(lines)).ranges
     == [Range { low: 40.0, high: 600.0 }, Range { low: -1.0, high: 0.1 }]
 }
 
 test "a range's bounds are compared once they're rounded" {
-  expect read_forest(with_ranges("trust color 16777217 16777216")).ranges
+  expect read_forest(with_settings("trust color 16777217 16777216")).ranges
     == [none, Range { low: 16_777_216.0, high: 16_777_216.0 }]
-  expect read_forest(with_ranges("trust color 1e-60 -0")).ranges
+  expect read_forest(with_settings("trust color 1e-60 -0")).ranges
     == [none, Range { low: 0.0, high: 0.0 }]
-  expect refusal(with_ranges("trust color 16777218 16777216"))
+  expect refusal(with_settings("trust color 16777218 16777216"))
     == "line 4: the trusted range of `color` starts above where it ends"
 }
 
 test "a bound has to be a finite number" {
   number = each("nan", "inf", "-inf", "1e39", "-1e39", "1,5", "heavy")
-  expect refusal(with_ranges(each("trust color {number} 1", "trust color 0 {number}")))
+  expect refusal(with_settings(each("trust color {number} 1", "trust color 0 {number}")))
     == "line 4: `{number}` isn't a number that fits a 32-bit float"
 }
 
 test "a `trust` line has only one form" {
   line = each("trust", "trust color", "trust color 0", "trust color 0 1 2", "trust color 0 1 #cm")
-  expect refusal(with_ranges(line)) == "line 4: expected `trust MEASUREMENT LOW HIGH`"
+  expect refusal(with_settings(line)) == "line 4: expected `trust MEASUREMENT LOW HIGH`"
 }
 
-test "a `trust` line is refused anywhere but between the grades and the first tree" {
+test "a `trust` or `assume` line is refused anywhere but between the grades and the first tree" {
+  line = each("trust color 0 1", "assume color 1")
   for at in 0..=sample.lines().size {
     var lines = sample.lines()
-    lines.insert(at, "trust color 0 1")
+    lines.insert(at, line)
     answer = refusal(lines.join("\n"))
     expect if at is 4 | 5 { answer == "accepted" } else { answer.starts_with("line {at + 1}: ") }
   }
 }
 
-test "a model with ranges that's cut off anywhere is refused" {
-  text = with_ranges("trust weight 40 600\ntrust color 0 1").trim()
+test "a model with ranges or stand-ins that's cut off anywhere is refused" {
+  second = each("trust color 0 1", "assume color 0.5")
+  text = with_settings("trust weight 40 600\n{second}").trim()
   for size in 0..text.size { expect read_forest(text[..size]) fails ModelError { .. } }
+}
+
+test "stand-ins and ranges may be mixed in any order, and a measurement may have both" {
+  var lines: List<Text> = ["trust weight 40 600", "assume weight 170", "trust color 0 1"]
+  if each(false, true) { lines.reverse() }
+  lines.insert(each(0..=3), "# assume color 0\n\n\tassume color -2 # assume color 1")
+  forest = read_forest(with_settings(lines.join("\n")))
+  expect forest.ranges == [Range { low: 40.0, high: 600.0 }, Range { low: 0.0, high: 1.0 }]
+  expect forest.stand_ins == [170.0, -2.0]
+}
+
+test "a stand-in is rounded like a threshold" {
+  expect read_forest(with_settings("assume color 16777217")).stand_ins == [none, 16_777_216.0]
+  expect read_forest(with_settings("assume weight 1e-60\nassume color -3.4028235e38")).stand_ins
+    == [0.0, F32.min_value()]
+}
+
+test "a stand-in has to be a finite number" {
+  number = each("nan", "inf", "-inf", "1e39", "-1e39", "1,5", "missing")
+  expect refusal(with_settings("assume color {number}"))
+    == "line 4: `{number}` isn't a number that fits a 32-bit float"
+}
+
+test "an `assume` line has only one form" {
+  line = each("assume", "assume color", "assume color 0 1", "assume color 0 #cm")
+  expect refusal(with_settings(line)) == "line 4: expected `assume MEASUREMENT NUMBER`"
+}
+
+test "an `assume` line with several faults is reported for the first" {
+  expect refusal(with_settings("assume size nan"))
+    == "line 4: `size` isn't one of the model's measurements"
+  expect refusal(with_settings("assume color 1\ntrust color 0 1\nassume color nan"))
+    == "line 6: `color` already has a stand-in"
 }
 
 test refusal {
@@ -236,6 +273,7 @@ test refusal {
   with_tree("vote cull") + "\ntree"       => "line 8: there's more text after `end`"
   "{header}trust color 0 1\n# Cut.\n"     => "line 5: the model stops before its `end`"
   "{header}trust color 0 1\nend"          => "line 5: expected `tree`"
-  with_ranges("trust size 0 1")           => "line 4: `size` isn't one of the model's measurements"
-  with_ranges("trust color 0 1\ntrust color 0 1") => "line 5: `color` already has a trusted range"
+  "{header}assume color 1\nend"           => "line 5: expected `tree`"
+  with_settings("trust size 0 1")         => "line 4: `size` isn't one of the model's measurements"
+  with_settings("trust color 0 1\ntrust color 0 1") => "line 5: `color` already has a trusted range"
 }

@@ -5,11 +5,12 @@
 pub const max_depth = 5
 
 // Measurements and grades are numbered by their places in these lists. Grades go from worst to
-// best. `ranges` has a place for each measurement.
+// best. `ranges` and `stand_ins` have a place for each measurement.
 pub data Forest {
   measurements: List<Text>,
   grades: List<Text>,
   ranges: List<Range?>,
+  stand_ins: List<F32?>,
   trees: List<Tree>,
 }
 
