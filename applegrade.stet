@@ -12,6 +12,7 @@ import parallel
 import ./assessments
 import ./blocks { Block }
 import ./format
+import ./gaps
 import ./overlays { Overlay }
 import ./reach
 import ./reader
@@ -118,7 +119,7 @@ pub fn Model.load(text: Str) -> Model fails ModelError {
       and identical(result.trees, written.trees)
   }
 
-  forest = reader.read_forest(text)
+  var forest = reader.read_forest(text)
   prove every tree in forest.trees {
     walk.leaf_count(tree) <= 32
       and walk.depth(tree) <= max_depth
@@ -130,13 +131,16 @@ pub fn Model.load(text: Str) -> Model fails ModelError {
     walk.depth_limits_leaves(tree, max_depth, forest.measurements.size, forest.grades.size)
   }
 
+  spec as_written = forest.trees
+  for edit tree in forest.trees { gaps.route(edit tree, forest.stand_ins) }
+
   Model {
     measurements: forest.measurements,
     grades: forest.grades,
     ranges: forest.ranges,
     stand_ins: forest.stand_ins,
     tree_count: forest.trees.size,
-    trees: proof_only(forest.trees),
+    trees: proof_only(as_written),
     sections: sections.lay_out(forest.trees, forest.grades.size),
     blocks: blocks.lay_out(forest.trees),
     overlays: overlays.lay_out(forest.trees),

@@ -6,9 +6,11 @@ pub data Forest {
   grade_count: Size,
   trees: List<Tree>,
   trusts: List<Trust> = [],
+  stand_ins: List<StandIn> = [],
 }
 
 pub data Trust { measurement: Size, low: F32, high: F32 }
+pub data StandIn { measurement: Size, number: F32 }
 pub type Tree = leaf(Leaf) | fork(Rule, Tree, Tree)
 
 // A tree's leaves are numbered from the left.
@@ -26,13 +28,25 @@ pub fn Tree.walk(self, apple: [F32]) -> Leaf {
   }
 }
 
+// The apple as though the sensors had given the stand-ins for its missing readings.
+pub fn Forest.fill(self, apple: [F32]) -> List<F32> {
+  var filled = copy apple
+  for StandIn { measurement, number } in @stand_ins {
+    if apple[measurement].is_nan() { filled[measurement] = number }
+  }
+
+  filled
+}
+
 pub fn Forest.leaves(self, apple: [F32]) -> List<Int> {
-  @trees.map(tree => tree.walk(apple).number)
+  filled = @fill(apple)
+  @trees.map(tree => tree.walk(filled).number)
 }
 
 pub fn Forest.votes(self, apple: [F32]) -> List<Int> {
+  filled = @fill(apple)
   var votes = List.filled(@grade_count, 0)
-  for tree in @trees { votes[tree.walk(apple).grade] += 1 }
+  for tree in @trees { votes[tree.walk(filled).grade] += 1 }
   votes
 }
 
@@ -127,8 +141,9 @@ pub fn Forest.model_text(self) -> Text {
   measurements = List.filled_by(@measurement_count, i => "m{i}").join(" ")
   grades = List.filled_by(@grade_count, i => "g{i}").join(" ")
   trusts = @trusts.map(trust => "trust m{trust.measurement} {trust.low} {trust.high}\n").join("")
+  stand_ins = @stand_ins.map(one => "assume m{one.measurement} {one.number}\n").join("")
   trees = @trees.map(tree => "tree\n{tree.lines()}").join("")
-  "apple-model 1\nmeasurements {measurements}\ngrades {grades}\n{trusts}{trees}end\n"
+  "apple-model 1\nmeasurements {measurements}\ngrades {grades}\n{trusts}{stand_ins}{trees}end\n"
 }
 
 fn Tree.lines(self) -> Text {

@@ -1,7 +1,7 @@
 // Makes forests and apples that are hard on the package. Both draw on the same few numbers, so a
 // measurement is often right on a threshold, or one float away from it.
 import random { Rng }
-import ./plain { Forest, Leaf, Rule, Tree, Trust }
+import ./plain { Forest, Leaf, Rule, StandIn, Tree, Trust }
 
 // `fork_chance` is the chance of a fork wherever there's room for one, so 1 makes full trees.
 // `tenths` adds that many thresholds, a tenth apart, to the awkward ones below.
@@ -42,6 +42,21 @@ pub fn trusting_forest(edit rng: Rng, shape: Shape) -> Forest {
 
   rng.shuffle(edit trusts)
   Forest { ..forest(edit rng, shape), trusts }
+}
+
+// Gives about half of the measurements a stand-in, in any order. Like a reading, it's on a
+// threshold or one float away, and may be outside its range.
+pub fn with_stand_ins(edit rng: Rng, shape: Shape, take bare: Forest) -> Forest {
+  var stand_ins = List<StandIn>()
+  for at in 0..shape.measurements {
+    number = measurement(edit rng, shape)
+    if number.is_finite() and rng.chance(0.6) {
+      stand_ins.push(StandIn { measurement: at, number })
+    }
+  }
+
+  rng.shuffle(edit stand_ins)
+  Forest { ..bare, stand_ins }
 }
 
 type Levels = Int where 0 <= it <= 5
