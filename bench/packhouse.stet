@@ -128,4 +128,10 @@ fn main() {
   compare("nothing lost", model, edit rng, _ => none)
   compare("any one lost", model, edit rng, dice => dice.choice(Sensor.all))
   compare("blemish lost", model, edit rng, _ => :blemish_mm2)
+
+  // The same trees, with each sensor's mean as its stand-in.
+  stand_ins = Sensor.all.map(sensor => "assume {sensor.name} {sensor.mean}\n").join("")
+  first_tree = text.find_bytes("tree\n") else panic("a model has a tree")
+  assuming = Model.load("{text[..first_tree]}{stand_ins}{text[first_tree..]}")
+  time("stand-ins", edit rng, 100, apples => assuming.grade_batch(apples).sum(checksum))
 }

@@ -4,9 +4,10 @@ import random
 import ./plain
 import ./samples { Shape }
 
-fn compare(shape: Shape, apple_count: Size) {
+fn compare(shape: Shape, apple_count: Size, has_stand_ins: Bool = false) {
   var rng = random.new(shape.trees)
-  forest = samples.forest(edit rng, shape)
+  var forest = samples.forest(edit rng, shape)
+  if has_stand_ins { forest = samples.with_stand_ins(edit rng, shape, forest) }
   model = Model.load(forest.model_text())
   apples = samples.apples(edit rng, shape, apple_count)
   verdicts = model.grade_batch(apples)
@@ -21,9 +22,10 @@ fn compare(shape: Shape, apple_count: Size) {
   }
 }
 
-fn compare_assessments(shape: Shape, apple_count: Size) {
+fn compare_assessments(shape: Shape, apple_count: Size, has_stand_ins: Bool = false) {
   var rng = random.new(shape.trees)
-  forest = samples.trusting_forest(edit rng, shape)
+  var forest = samples.trusting_forest(edit rng, shape)
+  if has_stand_ins { forest = samples.with_stand_ins(edit rng, shape, forest) }
   model = Model.load(forest.model_text())
   apples = samples.apples_with_losses(edit rng, shape, apple_count)
   assessments = model.assess_batch(apples)
@@ -60,4 +62,11 @@ fn main() {
     Shape { trees: 200, measurements: 70_000, grades: 70_000, fork_chance: 1.0 },
     9,
   )
+
+  // These have stand-ins: for a packhouse's few measurements, and for tens of thousands.
+  packhouse = Shape { trees: 300, measurements: 12, grades: 5, fork_chance: 0.9, tenths: 1000 }
+  compare(packhouse, 50_000, has_stand_ins: true)
+  compare_assessments(packhouse, 500, has_stand_ins: true)
+  wide = Shape { trees: 1000, measurements: 70_000, grades: 2, fork_chance: 1.0 }
+  compare(wide, 20, has_stand_ins: true)
 }
