@@ -79,9 +79,12 @@ pub type Model {
     walk.measurements_needed(tree) <= @measurements.size
       and walk.grades_needed(tree) <= @grades.size
   }
-  claim identical(@blocks.flat_map(block => block.trees), @trees)
-  claim identical(sections.trees_of(@sections), @trees)
+  claim gaps.are_finite(@stand_ins)
+  claim identical(@blocks.flat_map(block => block.trees), @routed_trees())
+  claim identical(sections.trees_of(@sections), @routed_trees())
   claim identical(overlays.trees_of(@overlays), @trees)
+
+spec fn Model.routed_trees(self) -> List<Tree> { @trees.map(tree => gaps.routed(tree, @stand_ins)) }
 
 // Reads and checks a model's text, whose format is in README.md.
 pub fn Model.load(text: Str) -> Model fails ModelError {
@@ -131,7 +134,9 @@ pub fn Model.load(text: Str) -> Model fails ModelError {
     walk.depth_limits_leaves(tree, max_depth, forest.measurements.size, forest.grades.size)
   }
 
+  // A stand-in is only a guess, so assessments use the trees as they're written.
   spec as_written = forest.trees
+  for_assessing = overlays.lay_out(forest.trees)
   for edit tree in forest.trees { gaps.route(edit tree, forest.stand_ins) }
 
   Model {
@@ -143,7 +148,7 @@ pub fn Model.load(text: Str) -> Model fails ModelError {
     trees: proof_only(as_written),
     sections: sections.lay_out(forest.trees, forest.grades.size),
     blocks: blocks.lay_out(forest.trees),
-    overlays: overlays.lay_out(forest.trees),
+    overlays: for_assessing,
   }
 }
 
@@ -169,12 +174,12 @@ pub fn Model.grade(self, apple: [F32]) -> Verdict fails WrongCount {
   }
 
   claim if succeeds {
-    any tree in @trees { walk.vote(tree, apple) == result.grade }
+    any tree in @trees { walk.vote(tree, @filled(apple)) == result.grade }
   }
 
   @check_count(apple)
   verdict = @verdict(apple)
-  proof walk.votes_add_up(verdict.votes, @trees, apple, @measurements.size)
+  proof walk.votes_add_up(verdict.votes, @trees, @filled(apple), @measurements.size)
   verdict
 }
 
@@ -231,10 +236,13 @@ pub fn Model.leaves(self, apple: [F32]) -> List<Int> fails WrongCount {
     count.needed == @measurements.size and count.given == apple.size
   }
 
-  // Each tree selects the leaf that a plain walk reaches.
-  claim if succeeds { result == @trees.map(tree => walk.leaf(tree, apple)) }
+  // Each tree selects the leaf that a plain walk reaches, with the stand-ins.
+  claim if succeeds {
+    result == @trees.map(tree => walk.leaf(tree, @filled(apple)))
+  }
 
   @check_count(apple)
+  proof stand_ins_are_built_in(self, apple)
   blocks.leaves(@blocks, apple)
 }
 
@@ -328,6 +336,7 @@ fn Model.verdict(self, apple: [F32]) -> Verdict {
   claim result.grade < result.votes.size == @grades.size
   claim @is_tally(result.votes, apple) and result.follows_its_votes()
 
+  proof stand_ins_are_built_in(self, apple)
   votes = sections.tally(@sections, @grades.size, apple)
   Verdict { grade: winner(votes), votes }
 }
@@ -408,7 +417,13 @@ pub proof fn real_grade_is_in_the_running(model: Model, apple: [F32], real: [F32
     assessment.worst <= verdict.grade <= assessment.best
   }
 
-  tally_is_between(model, apple, real)
+  // Stand-ins only replace missing readings, which are lost.
+  prove reach.agrees(model.filled(real), reach.trusted(model.ranges, apple))
+
+  tally_is_between(model, apple, model.filled(real))
+  if model.assess(apple) returns assessment and model.grade(real) returns verdict {
+    prove assessments.is_running(assessment.sure, assessment.possible, verdict.grade)
+  }
 }
 
 // Trusted readings for just the measurements to retake always settle the apple.
@@ -449,10 +464,38 @@ pub proof fn nothing_lost_is_settled(model: Model, apple: [F32]) {
   }
 }
 
-// Each grade has the votes of just the trees whose plain walk reaches it.
+// Each grade has the votes of just the trees whose plain walk, with the stand-ins, reaches it.
 pub spec fn Model.is_tally(self, votes: [Int], apple: [F32]) -> Bool {
   votes.size == @grades.size
-    and every grade, count in votes { count == walk.votes_for(@trees, apple, grade) }
+    and every grade, count in votes { count == walk.votes_for(@trees, @filled(apple), grade) }
+}
+
+spec fn Model.filled(self, apple: [F32]) -> List<F32> { walk.filled(@stand_ins, apple) }
+
+// An apple whose missing readings have stand-ins gets the same grade, tally and leaves as one that
+// really read those numbers.
+pub proof fn stand_ins_count_as_readings(model: Model, apple: [F32], real: [F32]) {
+  require real.size == apple.size == model.measurements.size
+  require every at, value in apple {
+    identical(real[at], if value.is_nan() { model.stand_ins[at] else value } else { value })
+  }
+
+  claim model.grade(apple) == model.grade(real) and model.leaves(apple) == model.leaves(real)
+
+  prove identical(model.filled(apple), model.filled(real))
+}
+
+// Any other apple is walked just as it is. So a reading that's there is never replaced, and a model
+// with no stand-ins goes by its branches alone.
+pub proof fn only_gaps_are_filled(model: Model, apple: [F32]) {
+  require apple.size == model.measurements.size
+  require every at, value in apple { not value.is_nan() or model.stand_ins[at] is none }
+  claim model.leaves(apple) == model.trees.map(tree => walk.leaf(tree, apple))
+  claim every grade, count in model.grade(apple).votes {
+    count == walk.votes_for(model.trees, apple, grade)
+  }
+
+  prove identical(model.filled(apple), apple)
 }
 
 // `grade` counts the votes of the very leaves that `leaves` returns, though they share no code.
@@ -464,10 +507,11 @@ pub proof fn votes_come_from_leaves(model: Model, apple: [F32]) {
     }
   }
 
+  filled = model.filled(apple)
   prove every tree in model.trees {
-    walk.vote(tree, apple) == walk.leaf_grades(tree)[walk.leaf(tree, apple)]
+    walk.vote(tree, filled) == walk.leaf_grades(tree)[walk.leaf(tree, filled)]
   } by {
-    walk.vote_is_its_leafs(tree, apple)
+    walk.vote_is_its_leafs(tree, filled)
   }
 }
 

@@ -5,6 +5,16 @@ import ./trees { Question, Tree, is_sound }
 // A model only asks about measurements that its apples have, so the 0 never decides a walk.
 pub spec fn reading(apple: [F32], measurement: Int) -> F32 { apple.get(measurement) else 0.0 }
 
+// The apple as though the sensors had given the stand-ins for its missing readings.
+pub spec fn filled(stand_ins: [F32?], apple: [F32]) -> List<F32> {
+  claim result.size == apple.size
+
+  range_list(0, apple.size).map(at => {
+    value = reading(apple, at)
+    if value.is_nan() and stand_ins.get(at) is some(some(stand_in)) { stand_in } else { value }
+  })
+}
+
 pub spec fn goes_left(question: Question, apple: [F32]) -> Bool {
   value = reading(apple, question.measurement)
   if value.is_nan() { question.missing_goes_left } else { value <= question.threshold }

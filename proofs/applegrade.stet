@@ -1,5 +1,25 @@
-// Why an assessment brackets the real grade, and why retaking settles it.
+// Why grading follows the stand-ins, why an assessment brackets the real grade, and why retaking
+// settles it.
 part of applegrade
+
+proof fn stand_ins_are_built_in(model: Model, apple: [F32]) {
+  spec filled = model.filled(apple)
+
+  require apple.size == model.measurements.size
+
+  claim model.routed_trees().map(tree => walk.leaf(tree, apple))
+    == model.trees.map(tree => walk.leaf(tree, filled))
+  claim every grade in 0..model.grades.size {
+    walk.votes_for(model.routed_trees(), apple, grade) == walk.votes_for(model.trees, filled, grade)
+  }
+
+  prove every tree in model.trees {
+    walk.leaf(gaps.routed(tree, model.stand_ins), apple) == walk.leaf(tree, filled)
+      and walk.vote(gaps.routed(tree, model.stand_ins), apple) == walk.vote(tree, filled)
+  } by {
+    gaps.routing_fills_gaps(tree, model.stand_ins, apple)
+  }
+}
 
 // Each grade's real count is from its sure votes to its possible ones.
 proof fn tally_is_between(model: Model, apple: [F32], real: [F32]) {
@@ -29,8 +49,9 @@ proof fn own_grade_is_running(model: Model, apple: [F32]) {
   claim every grade, count in sure { 0 <= count <= possible[grade] }
   claim assessments.is_running(sure, possible, model.verdict(apple).grade)
 
-  tally_is_between(model, apple, apple)
-  walk.votes_add_up(model.verdict(apple).votes, model.trees, apple, model.measurements.size)
+  filled = model.filled(apple)
+  tally_is_between(model, apple, filled)
+  walk.votes_add_up(model.verdict(apple).votes, model.trees, filled, model.measurements.size)
 }
 
 proof fn tally_is_sure(model: Model, apple: [F32]) {
@@ -39,6 +60,7 @@ proof fn tally_is_sure(model: Model, apple: [F32]) {
     and model.possible_votes(apple) == model.sure_votes(apple)
 
   prove identical(reach.trusted(model.ranges, apple), apple)
+  prove identical(model.filled(apple), apple)
   prove every tree in model.trees {
     every grade: Size {
       reach.can_reach(tree, apple, grade) == (grade == walk.vote(tree, apple))
