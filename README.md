@@ -44,7 +44,7 @@ An apple is a list of F32s, in the order of `model.measurements`. Grading and as
 
 | Call | What it returns | It fails with |
 |-|-|-|
-| `Model.load(text)` | A model, with its `measurements`, `grades`, `ranges` and `tree_count` | `ModelError`, which has the line and the problem |
+| `Model.load(text)` | A model, with its `measurements`, `grades`, `ranges`, `stand_ins` and `tree_count` | `ModelError`, which has the line and the problem |
 | `model.grade(apple)` | A `Verdict`. Its `grade` is a position in `model.grades`, and its `votes` has a count for each grade | `WrongCount`, if the apple has too few or too many measurements |
 | `model.grade_batch(apples)` | The same verdict for each apple, in order. Idle cores share a large batch, and `STET_CORES=1` keeps it on one | `BadApple`, for the first such apple. None are graded |
 | `model.leaves(apple)` | The leaf that each tree selects, counting its `vote` lines from 0 | `WrongCount` |
@@ -54,6 +54,46 @@ An apple is a list of F32s, in the order of `model.measurements`. Grading and as
 The demo makes up a model of 300 trees and 50,000 apples, and grades them. It loses one reading in a hundred, and shows how many of those apples are settled anyway and how many go round again:
 
     stet build demo/main.stet -o tmp/demo && tmp/demo
+
+## Stand-ins
+Many trainers fill each gap with a typical value, and write no `or missing`. A missing reading would then take every `else`, as if it were huge. An `assume` line puts that value in the model, as the measurement's **stand-in**.
+```stet
+import orchard/applegrade { Model, missing }
+
+const model_text = """
+  apple-model 1
+  measurements weight_g russet_percent
+  grades cull fancy
+  assume russet_percent 2
+
+  tree
+    if russet_percent <= 25
+      vote fancy
+    else
+      vote cull
+  end
+  """
+
+fn main() {
+  model = Model.load(model_text)
+  for at, name in model.measurements {
+    if model.stand_ins[at] is some(number) { Console.print("a missing {name} counts as {number}") }
+  }
+
+  for verdict in model.grade_batch([[180.0, missing], [180.0, 30.0]]) {
+    Console.print(model.grades[verdict.grade])
+  }
+}
+```
+```text
+a missing russet_percent counts as 2
+fancy
+cull
+```
+
+Grading and `model.leaves` treat a missing reading as though the sensor had given its stand-in, at every split, with or without `or missing`. A reading that's there is never replaced, even if it's outside its trusted range. `model.stand_ins` has each measurement's stand-in, or none.
+
+A stand-in is only a guess, so **assessments ignore it**. The reading is still lost, and may still have to be retaken.
 
 ## Lost readings
 Grading gives every apple a grade, even from a reading that's missing or absurd. An assessment says whether such a reading matters. This sorter packs the apples that are settled, and sends the others round again.
@@ -110,9 +150,9 @@ juice to fancy
 3 lost a reading, and 2 of those go round again
 ```
 
-A reading is **lost** if it's missing, or outside its measurement's trusted range. One that's right on a bound is trusted. `model.ranges` has each measurement's `Range`, with its `low` and `high`, or none. Grading and `model.leaves` ignore the ranges.
+A reading is **lost** if it's missing, with or without a stand-in, or outside its measurement's trusted range. One that's right on a bound is trusted. `model.ranges` has each measurement's `Range`, with its `low` and `high`, or none. Grading and `model.leaves` ignore the ranges.
 
-At a split on a lost reading, a tree **can reach** both branches, whatever `or missing`, the range or an earlier split says. Any other split is followed as in grading.
+At a split on a lost reading, a tree **can reach** both branches, whatever `or missing`, a stand-in, the range or an earlier split says. Any other split is followed as in grading.
 
 | An assessment's | Holds |
 |-|-|
@@ -131,7 +171,7 @@ A model is text, like the one above. It has these lines, in this order:
 1. `apple-model 1`.
 2. `measurements` and their names. A name is one word, and can't be listed twice.
 3. `grades` and their names, **from worst to best**.
-4. Any lines `trust MEASUREMENT LOW HIGH`, in any order, and at most one for each measurement. The bounds are read and rounded like thresholds, and LOW can't then be above HIGH.
+4. Any lines `trust MEASUREMENT LOW HIGH` and `assume MEASUREMENT NUMBER`, mixed in any order, and at most one of each kind for each measurement. Their numbers are read and rounded like thresholds, and LOW can't then be above HIGH. A stand-in needn't be in its measurement's range.
 5. One or more trees, each after a line that says `tree`. A tree is either `vote GRADE`, or `if MEASUREMENT <= NUMBER`, a tree, `else` and another tree.
 6. `end`, so that a file that was cut short can't pass for a smaller model.
 
@@ -144,7 +184,7 @@ Lines end with LF or CR LF. A model is refused if it has any other line break in
 ## The rules
 - **Depth.** A path may have at most five splits, so a tree has at most 32 leaves. Any number of trees, measurements and grades is allowed.
 - **Thresholds.** A measurement that's right on a threshold takes the first branch. A threshold is rounded to the nearest F32, and has to be finite.
-- **Missing measurements.** Pass `missing`, or any NaN. It takes the first branch of a split that ends with `or missing`, and the `else` of any other.
+- **Missing measurements.** Pass `missing`, or any NaN. It counts as its stand-in, if it has one. Otherwise it takes the first branch of a split that ends with `or missing`, and the `else` of any other.
 - **Ties.** The grade with the most votes wins, and a tie goes to the worst of the tied grades.
 
 ## How it works
@@ -152,6 +192,8 @@ Each tree has a bit mask of its possible leaves. Comparisons clear the leaves th
 1. **Compare.** Two vector steps compare a measurement with up to 526 of the trees' thresholds, which are kept in order (ladders.stet).
 2. **Clear.** Where it falls among them says which leaves those comparisons rule out. That's worked out as the model loads, so one instruction clears 512 bits of masks (sieves.stet). Leaves that vote alike share a bit where they can (outlines.stet).
 3. **Count.** The masks lie end to end, so one addition finds many trees' leftmost survivors (rows.stet). Counting those bits gives the tally (sections.stet).
+
+Stand-ins cost grading nothing. As the model loads, each split is set to send a missing reading the way that its stand-in goes (gaps.stet).
 
 `model.leaves` has to tell every leaf apart, so it has its own smaller and slower layout, with a tree in each of 16 lanes (blocks.stet).
 
@@ -173,14 +215,15 @@ Grading peaks at 12 MB, of which a batch's apples and verdicts are 7.6 MB. bench
 These hold for every model and every apple. The claims are in applegrade.stet, and they're stated in terms of a plain walk (walk.stet), what a tree can reach (reach.stet) and the model format (format.stet).
 - **Leaves.** `model.leaves` returns the leaf that a plain walk reaches in each tree, even when a measurement is right on a threshold, infinite or missing.
 - **Votes.** A grade's count is the number of trees whose plain walk votes for it. So every tree votes exactly once, for the grade of the leaf that `model.leaves` returns.
+- **Stand-ins.** Those walks use the stand-in for each missing reading that has one, and leave every other reading as it is. So an apple gets the same grade, tally and leaves as one that really read those numbers, and a model with no `assume` line goes by its branches alone.
 - **The grade** has the most votes, and every worse grade has fewer. At least one tree voted for it.
-- **Assessments.** Each part of an assessment is as the table above says.
+- **Assessments.** Each part of an assessment is as the table above says, which no stand-in changes.
 - **The real grade.** Whatever the lost readings really were, grading the apple with them gives a grade from its worst to its best.
 - **Retaking.** Trusted readings for just the measurements to retake always settle the apple.
 - **Nothing lost.** Such an apple is settled at the grade that grading gives, and its sure and possible votes are both its tally.
 - **Batches.** An apple gets the same verdict and the same assessment anywhere in any batch as it does alone.
 - **Refusals.** An apple is refused exactly when it has the wrong number of measurements, and a batch exactly when it has such an apple. The error gives the first one's position, and both counts.
-- **Loading.** A text loads exactly when all of it follows the model format, with finite thresholds and bounds, no range that's backward or repeated, and no tree deeper than `max_depth`. The model then has the names, the ranges and the trees as they're written. So one that's malformed or cut short is refused, and no name comes from a comment.
+- **Loading.** A text loads exactly when all of it follows the model format, with finite thresholds, bounds and stand-ins, no range that's backward, no range or stand-in that's repeated, and no tree deeper than `max_depth`. The model then has the names, the ranges, the stand-ins and the trees as they're written. So one that's malformed or cut short is refused, and no name comes from a comment.
 - **No crashes.** Each call in the first table ends, and never panics. That covers every index, shift and size in the vector layout.
 
 The proofs stop here:
@@ -205,4 +248,4 @@ The lemmas are in proofs/. Some guards that the proofs rule out are still compil
 - That optimized builds give the same answers. test/full_size.sh grades and assesses 50,000 apples, with the processor's own vector instructions and on several cores.
 - That the examples above release and print what's shown, with or without `must only panic explicitly` (slow/readme_example.sh), and that a user's claims and indexes can be proved (the other scripts in slow/).
 
-The tests have a plain walk and a plain assessment of their own, in testing/plain.stet, which shares no code with the package or its claims. The two are compared on generated models, with measurements that are on a threshold, one float to either side, infinite or missing. That would also catch a slip that walk.stet, reach.stet or format.stet shared with the code.
+The tests have a plain walk and a plain assessment of their own, in testing/plain.stet, which shares no code with the package or its claims. The two are compared on generated models, with measurements that are on a threshold, one float to either side, infinite or missing, and with stand-ins that are as close. That would also catch a slip that walk.stet, reach.stet or format.stet shared with the code.

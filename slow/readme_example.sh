@@ -15,7 +15,7 @@ block() {
 }
 
 # A careful sorter has to prove the examples' indexes.
-for example in 1 2; do
+for example in 1 2 3; do
   for first_line in "" "must only panic explicitly"; do
     printed=$({ echo "$first_line"; block stet $example; } | testing/as_user.sh)
     echo "$printed"
