@@ -194,6 +194,7 @@ inline fn Overlay.search(self, values: [Values; split_count], _readings: [F32]) 
   }
 
   for node in reverse 0..split_count {
+    // Every node after this one is done, in all lanes.
     invariant @has_searched(grades, splits, _readings, node, 0)
 
     for k in 0..lanes {
