@@ -63,10 +63,9 @@ pub data Verdict { grade: Size, votes: List<Int> }
 
 pub type Model {
   pub readonly measurements: List<Text>,
-  pub readonly grades: List<Text>,    // These go from worst to best.
-  pub readonly ranges: List<Range?>,  // Each measurement's trusted range, if it has one.
-  // The number that's used where its reading is missing, if any.
-  pub readonly stand_ins: List<F32?>,
+  pub readonly grades: List<Text>,     // These go from worst to best.
+  pub readonly ranges: List<Range?>,   // Each measurement's trusted range, if it has one.
+  pub readonly stand_ins: List<F32?>,  // What each one counts as when it's missing, if anything.
   pub readonly tree_count: Size,
   trees: ProofOnly<List<Tree>>,  // The trees as they were read, which only claims need.
   sections: List<Section>,
