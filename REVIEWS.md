@@ -1,0 +1,73 @@
+# Reviews
+
+## 2027-01-07, at 1d32a74
+I found one bug, which stops a user's release. I saw no wrong grade, tally, leaf or assessment.
+
+### Bugs
+**1. A user's claim can't rest on "The real grade" or "Retaking".** Pipe this program into
+`testing/as_user.sh`, which releases it from a project of its own:
+
+```stet
+import orchard/applegrade { Model, missing }
+
+fn is_bracketed(model: Model, reading: F32) -> Bool {
+  claim if succeeds { result }
+  proof applegrade.real_grade_is_in_the_running(model, [missing], [reading])
+  assessment = model.assess([missing])
+  assessment.worst <= model.grade([reading]).grade <= assessment.best
+}
+
+fn main() {
+  model = Model.load("apple-model 1\nmeasurements w\ngrades cull\ntree\nvote cull\nend")
+  Console.print("{is_bracketed(model, 180.0)}")
+}
+```
+
+- **The right answer:** it releases, and prints `true`. README.md lists the rule as proved, and said
+  "Your own claims can rest on these, and your release then proves the ones that they need." The law
+  is `pub`, and the same claim is proved when the program is in a subfolder of this project.
+- **What it did:** the release failed at a line of the package, which the user can't change:
+
+      src/main.stet:4: not proved: the proof obligation on applegrade.stet:423 isn't proved.
+        It couldn't prove `apple.size <= 1 << 48` for `model.assess(apple)` (applegrade.stet:423).
+      release: FAILED: the claim at src/main.stet:4 isn't proved.
+
+- It also fails with `--thorough`, with a caller that requires `apple.size <= 100`, and without the
+  `proof` line. `stet prove deps` passes in that same project.
+- A caller of `retaking_settles` fails alike (line 434), and its claim isn't proved without that law.
+  So does a caller of `nothing_lost_is_settled` (line 454), though my claim there was proved once I
+  left the law out. Callers of the other three `pub` laws release.
+- README.md now warns of this, under "In your own program". Take that out when it's mended.
+
+### For the owner to decide
+These follow the written rules, but could hurt a user. Each changes the model in the stand-in
+ticket (d9e5be6), and then loads without complaint.
+1. **Should a no-break space end a word?** After a `#` it looks just like a space, but the note is
+   read as more names. With one in `grades cull fancy # not juice`, there are four grades and juice
+   is the best, where a plain space gets the model refused for voting juice. With one in
+   `measurements weight russet brix # grams`, every good apple is refused. That's the harm that your
+   ticket on comments (561eb53) was about.
+2. **Should a stand-in outside its trusted range be refused?** With `assume weight 17` typed for 170,
+   beside `trust weight 40 600`, [missing, 20, 13] is juice and not fancy. The model itself says that
+   17 can't be right.
+3. **Should a model say how many trees it has, or have a checksum?** Without its second tree,
+   [180, 20, 13] gets the votes [0, 0, 2]. With its first tree pasted in twice more, or with 250 for
+   each 25, the cull [180, 30, 13] is settled as fancy.
+4. **Should an infinite reading be lost where there's no range?** [180, -infinity, 13] has lost
+   nothing, and is settled as fancy, though no sensor really reads that.
+
+NOTES.md's open question still stands. As it says, case 1's apple is graded fancy on its stand-in,
+and is assessed as cull to fancy.
+
+### What I tried
+- **Answers.** I compared verdicts, leaves and assessments, alone and in batches, with a plain version
+  in Python, for 1,500 generated models and 190,000 apples. That was in builds with and without
+  AVX-512, and for 400 of the models in a user's release. They had ties, ranges, stand-ins, subnormal
+  and extreme thresholds, -0, infinities, five kinds of NaN, and readings on or beside a threshold.
+- **Numbers.** 90,000 stand-ins on or just beside the midpoint of two floats all rounded correctly.
+- **Refusals.** 30,000 damaged models loaded, or were refused at the same line, as with a separate
+  parser. I also tried keywords as names, a model given twice, and odd spaces and line breaks.
+- **Size.** A million trees, 100,000 measurements or grades, 3,000 identical trees and a batch of
+  three million apples each took under a second to load, to grade and to assess.
+- The demo, both benchmarks and the three scripts in slow/ ran. The packhouse times match README.md's
+  for one core. I tried no other processor.
