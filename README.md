@@ -212,31 +212,34 @@ bench/packhouse.stet builds like the demo. It trains a model of 300 trees, 12 me
 Grading peaks at 12 MB, of which a batch's apples and verdicts are 7.6 MB. bench/main.stet times other shapes of model beside a plain walk. The package gains the most when many splits ask about each measurement. With thousands of measurements or grades, a plain walk is faster. Other processors haven't been timed.
 
 ## What's proved
-These hold for every model and every apple. The claims are in applegrade.stet, and they're stated in terms of a plain walk (walk.stet), what a tree can reach (reach.stet) and the model format (format.stet).
+These hold for every model and every apple. A **plain walk** follows a tree's branches one split at a time, as you would by hand. The claims are in applegrade.stet, and their terms are defined in walk.stet, reach.stet and format.stet.
 - **Leaves.** `model.leaves` returns the leaf that a plain walk reaches in each tree, even when a measurement is right on a threshold, infinite or missing.
 - **Votes.** A grade's count is the number of trees whose plain walk votes for it. So every tree votes exactly once, for the grade of the leaf that `model.leaves` returns.
-- **Stand-ins.** Those walks use the stand-in for each missing reading that has one, and leave every other reading as it is. So an apple gets the same grade, tally and leaves as one that really read those numbers, and a model with no `assume` line goes by its branches alone.
+- **Stand-ins.** An apple whose missing readings have stand-ins gets the same grade, tally and leaves as one that really read those numbers. No other reading is replaced, so a model with no `assume` line goes by its branches alone.
 - **The grade** has the most votes, and every worse grade has fewer. At least one tree voted for it.
-- **Assessments.** Each part of an assessment is as the table above says, which no stand-in changes.
+- **Assessments.** Each part of an assessment is as the table under "Lost readings" says. Stand-ins never change it.
 - **The real grade.** Whatever the lost readings really were, grading the apple with them gives a grade from its worst to its best.
-- **Retaking.** Trusted readings for just the measurements to retake always settle the apple.
-- **Nothing lost.** Such an apple is settled at the grade that grading gives, and its sure and possible votes are both its tally.
+- **Retaking.** Trusted readings for just the measurements to retake always settle the apple, if its other readings stay as they were.
+- **Nothing lost.** An apple with no lost reading is settled at the grade that grading gives, and its sure and possible votes are both its tally.
 - **Batches.** An apple gets the same verdict and the same assessment anywhere in any batch as it does alone.
 - **Refusals.** An apple is refused exactly when it has the wrong number of measurements, and a batch exactly when it has such an apple. The error gives the first one's position, and both counts.
-- **Loading.** A text loads exactly when all of it follows the model format, with finite thresholds, bounds and stand-ins, no range that's backward, no range or stand-in that's repeated, and no tree deeper than `max_depth`. The model then has the names, the ranges, the stand-ins and the trees as they're written. So one that's malformed or cut short is refused, and no name comes from a comment.
+- **Loading.** A text loads exactly when all of it follows the model format, its numbers are finite, and no tree is deeper than `max_depth`. So one that's malformed or cut short is refused. A model that loads has the names, ranges, stand-ins and trees as they're written, and nothing from after a lone `#`.
 - **No crashes.** Each call in the first table ends, and never panics. That covers every index, shift and size in the vector layout.
 
 The proofs stop here:
-- They take the standard library's word for how a text is split into lines and words, and which float a number stands for. They also rely on it for the order of a batch that cores share, and for sorting the measurements to retake.
+- They take every reading that isn't lost to be right. A wrong one that's inside its trusted range, or has no range, can settle an apple at the wrong grade.
+- They trust the standard library. Among other things, it splits a text into lines and words, turns a number into a float, keeps a shared batch in order, and sorts the measurements to retake.
+- A no-break space doesn't end a word. So a `#` beside one isn't a lone `#`, and after a list of names that note is read as more names.
 - They're about the source code, and not the vector instructions that the compiler picks. They say nothing about time or memory, and leave out running out of memory, or of stack while loading recurses five levels deep.
 - Grading is proved to find each tree's vote, and not its very leaf, since leaves that vote alike may share a bit.
-- There's no checksum, so a model with a changed digit is just another good model.
+- There's no checksum, so a model with a changed digit, or with a whole tree lost or repeated, is just another good model.
 
 The lemmas are in proofs/. Some guards that the proofs rule out are still compiled in.
 
 ### In your own program
 - The first `stet add` on a machine proves much of this again, which takes over a minute. A plain release then needs none of it.
-- Your own claims can rest on these, and your release then proves the ones that they need. `stet prove deps` proves them all.
+- `stet prove deps` proves all of the package's claims again in your project.
+- Your own claims can rest on most of these rules, and your release then proves the ones that they need. For now they can't rest on **The real grade** or **Retaking**: a release fails if your proof calls `real_grade_is_in_the_running`, `retaking_settles` or `nothing_lost_is_settled` (see REVIEWS.md).
 - Under `must only panic explicitly`, `model.grades[verdict.grade]` and `verdict.votes[verdict.grade]` are proved for a verdict from `grade` or `grade_batch`. For that, a large batch's verdicts are checked again on every call, though the check is proved never to fail.
 - So are the lookups of an assessment's `worst` and `best` in `model.grades`, and of its `lost` and `retake` in `model.measurements`, alone or from a batch. Those have checks of the same kind.
 - Code under `must not panic` can't call the package. That line doesn't use the package's longer claims to rule out its guards, and loading has no proved limit on its stack. A function that grades apples can say `claim never panics` instead.
@@ -246,6 +249,6 @@ The lemmas are in proofs/. Some guards that the proofs rule out are still compil
 - That `max_depth` is five, and that CR LF and a byte order mark make no difference.
 - That adding a comment to a line's text changes nothing else. The proofs start from the line's words, and ignore those from a lone `#` on.
 - That optimized builds give the same answers. test/full_size.sh grades and assesses 50,000 apples, with the processor's own vector instructions and on several cores.
-- That the examples above release and print what's shown, with or without `must only panic explicitly` (slow/readme_example.sh), and that a user's claims and indexes can be proved (the other scripts in slow/).
+- That the examples above release and print what's shown, with or without `must only panic explicitly` (slow/readme_example.sh), and that a user can prove their indexes, and claims about what each call returns (the other scripts in slow/).
 
 The tests have a plain walk and a plain assessment of their own, in testing/plain.stet, which shares no code with the package or its claims. The two are compared on generated models, with measurements that are on a threshold, one float to either side, infinite or missing, and with stand-ins that are as close. That would also catch a slip that walk.stet, reach.stet or format.stet shared with the code.
