@@ -212,7 +212,7 @@ bench/packhouse.stet builds like the demo. It trains a model of 300 trees, 12 me
 Grading peaks at 12 MB, of which a batch's apples and verdicts are 7.6 MB. bench/main.stet times other shapes of model beside a plain walk. The package gains the most when many splits ask about each measurement. With thousands of measurements or grades, a plain walk is faster. Other processors haven't been timed.
 
 ## What's proved
-These hold for every model and every apple. A **plain walk** follows a tree's branches one split at a time, as you would by hand. The claims are in applegrade.stet, and their terms are defined in walk.stet, reach.stet and format.stet.
+These hold for every model and every apple. A **plain walk** follows a tree's branches one split at a time, as you would by hand, and uses the stand-in for a missing reading that has one. The claims are in applegrade.stet, and their terms are defined in walk.stet, reach.stet and format.stet.
 - **Leaves.** `model.leaves` returns the leaf that a plain walk reaches in each tree, even when a measurement is right on a threshold, infinite or missing.
 - **Votes.** A grade's count is the number of trees whose plain walk votes for it. So every tree votes exactly once, for the grade of the leaf that `model.leaves` returns.
 - **Stand-ins.** An apple whose missing readings have stand-ins gets the same grade, tally and leaves as one that really read those numbers. No other reading is replaced, so a model with no `assume` line goes by its branches alone.
@@ -229,9 +229,9 @@ These hold for every model and every apple. A **plain walk** follows a tree's br
 The proofs stop here:
 - They take every reading that isn't lost to be right. A wrong one that's inside its trusted range, or has no range, can settle an apple at the wrong grade.
 - They trust the standard library. Among other things, it splits a text into lines and words, turns a number into a float, keeps a shared batch in order, and sorts the measurements to retake.
-- A no-break space doesn't end a word. So a `#` beside one isn't a lone `#`, and after a list of names that note is read as more names.
 - They're about the source code, and not the vector instructions that the compiler picks. They say nothing about time or memory, and leave out running out of memory, or of stack while loading recurses five levels deep.
 - Grading is proved to find each tree's vote, and not its very leaf, since leaves that vote alike may share a bit.
+- A no-break space doesn't end a word. So a `#` beside one isn't a lone `#`, and after a list of names that note is read as more names.
 - There's no checksum, so a model with a changed digit, or with a whole tree lost or repeated, is just another good model.
 
 The lemmas are in proofs/. Some guards that the proofs rule out are still compiled in.
