@@ -71,3 +71,78 @@ and is assessed as cull to fancy.
   three million apples each took under a second to load, to grade and to assess.
 - The demo, both benchmarks and the three scripts in slow/ ran. The packhouse times match README.md's
   for one core. I tried no other processor.
+
+## 2027-01-07, a second look, at 2dc8353
+This review looked where the one above didn't, which was mostly at the programs that a user would
+build around the package. I found one more bug that stops a user's release, and no wrong answer. The
+code hasn't changed, so the bug and the questions above are still open.
+
+### Bugs
+**1. A careful sorter can't look up `lost` or `retake` once it has filtered or sorted a batch.** Pipe
+this program into `testing/as_user.sh`:
+
+```stet
+must only panic explicitly
+
+import orchard/applegrade { Model, missing }
+
+fn main() {
+  model = Model.load("apple-model 1\nmeasurements w\ngrades cull fancy\n"
+    + "tree\nif w <= 120\nvote cull\nelse\nvote fancy\nend")
+  assessments = model.assess_batch([[180.0], [missing]])
+  for assessment in assessments.filter(one => not one.is_settled()) {
+    for at in assessment.retake { Console.print("retake {model.measurements[at]}") }
+  }
+}
+```
+
+- **The right answer:** it releases, and prints `retake w`. README.md says that under that first line,
+  the lookups of an assessment's "`lost` and `retake` in `model.measurements`" are proved, "alone or
+  from a batch". Picking out the apples that go round again is an everyday use, and the demo filters
+  its own assessments.
+- **What it did:**
+
+      src/main.stet:10:58: error: unproved: Can't prove `at < model.measurements.size` for
+        `model.measurements[at]`.
+      release: FAILED at src/main.stet:10:58 (unproved).
+
+- It also fails with `--thorough`, with `lost` in place of `retake`, and with `sorted_by` in place of
+  `filter`. Looking up `worst`, `best` or a verdict's `grade` after a `filter` is proved.
+- It's a small bug, since the user can write `if assessment.is_settled() { continue }` in place of the
+  `filter`, and that releases. But neither README.md nor the error says so.
+
+### For the owner to decide
+1. **What should become of an apple that really is outside a trusted range?** With the model under
+   "Lost readings" in README.md, [601, 5] is to retake its weight, and [180, 2001] its blemish, though
+   [600, 5] and [180, 2000] are settled. A sound sensor reads the same next time, so a sorter copied
+   from there sends that apple round forever. README.md doesn't tell it to limit the rounds.
+2. **Should a careful sorter be able to look up the apple that was refused?** Under
+   `must only panic explicitly`, a release can't prove `apples[bad.index]` for a `BadApple`, or
+   `leaves[at]` for an `at` below `model.tree_count`. README.md doesn't promise either.
+3. **Should README.md say where a batch stays on one core?** It says that idle cores share a large
+   one. Assessing 50,000 apples that had each lost a reading took 60 ms from `main` on four cores, but
+   165 to 235 ms in a server's request, and 320 ms in `tasks.isolated`. Stet runs a parallel loop on
+   one core in those places (`stet doc CORES`).
+4. **Should a user be able to export `Assessment` and `ModelError` to another language?** A library
+   that wraps the package for Python can return `Verdict` and fail with `WrongCount` or `BadApple`.
+   But `Assessment` and `ModelError` are refused, as "in a private module", so the user has to copy
+   them into types of their own.
+
+### What I tried
+- **Users' releases.** About twenty ways of looking up names under `must only panic explicitly`, and
+  a user's own claims about ties, refusals, retaking, loading and never panicking. All but the ones
+  above were proved. A user's tests pass with the package, and so does its own `stet release`.
+- **Several callers at once.** One model was shared by tasks, by nested parallel loops, by four cores
+  and by eight clients of a released server. Batches were also cut short by deadlines, and by limits
+  on CPU time and memory. Each batch that finished matched grading and assessing the apples alone.
+- **Other hosts and builds.** From six Python threads with small stacks, 6,000 apples on 40 models
+  matched a plain version's verdicts, and its sure and possible votes. testing/full_size.stet passes
+  with `--min` and with `--dev`, and a model can be loaded as a `const`.
+- **Numbers.** 300,000 words were read or refused just as exact arithmetic says. They had odd signs,
+  points and letters, exponents too large for 16, 32 or 64 bits, and up to three million
+  digits.
+- **Size.** Models that are large in two ways at once each loaded in under a second. The worst, with
+  10,000 full trees and 100,000 each of measurements and grades, took 590 MB and 19 ms to grade an
+  apple. I also tried a 30 MB line, three million comments and a million nested splits.
+- **Not tried.** The JavaScript and Wasm builds compile, but I didn't run them. The toolchain here
+  can't build for ARM, a Mac or Windows, or run `stet verify`.
