@@ -130,6 +130,67 @@ test "a stray line break is refused inside a comment at the end of a line" {
   }
 }
 
+// Returns the message for a model that's refused.
+fn refusal(text: Str) -> Text {
+  _ = Model.load(text) catch e { return "{e}" }
+  "accepted"
+}
+
+test "a no-break space doesn't turn a note into grades" {
+  text = one_split.replace("cull fancy", "cull fancy #\u{a0}not juice")
+  expect refusal(text.replace("vote cull", "vote juice"))
+    == "line 3: the name `#\u{a0}not` has a hidden space in it, U+00A0"
+}
+
+test "a hidden space doesn't add a measurement, or join two" {
+  (space, code) = each(
+    ("\u{a0}", "00A0"),
+    ("\u{1680}", "1680"),
+    ("\u{2000}", "2000"),
+    ("\u{2001}", "2001"),
+    ("\u{2002}", "2002"),
+    ("\u{2003}", "2003"),
+    ("\u{2004}", "2004"),
+    ("\u{2005}", "2005"),
+    ("\u{2006}", "2006"),
+    ("\u{2007}", "2007"),
+    ("\u{2008}", "2008"),
+    ("\u{2009}", "2009"),
+    ("\u{200a}", "200A"),
+    ("\u{200b}", "200B"),
+    ("\u{202f}", "202F"),
+    ("\u{205f}", "205F"),
+    ("\u{2060}", "2060"),
+    ("\u{3000}", "3000"),
+    ("\u{feff}", "FEFF"),
+  )
+
+  (names, bad) = each(
+    ("weight blemish #~grams", "#~grams"),
+    ("weight blemish~# grams", "blemish~#"),
+    ("weight~blemish", "weight~blemish"),
+  )
+
+  expect refusal(one_split.replace("weight blemish", names).replace("~", space))
+    == "line 2: the name `{bad.replace("~", space)}` has a hidden space in it, U+{code}"
+}
+
+test "a comment may have a hidden space, and a model may start with a byte order mark" {
+  text = each(
+    one_split.replace("cull fancy", "cull fancy # worst\u{a0}first"),
+    one_split.replace("tree", "#\u{a0}note\ntree"),
+    "\u{feff}{one_split}",
+  )
+
+  expect Model.load(text).grade([180.0, 5.0]) == Verdict { grade: 1, votes: [0, 1] }
+}
+
+test "a name may be in any alphabet" {
+  model = Model.load(one_split.replace("cull fancy", "cull fancy première 特級"))
+  expect model.grades == ["cull", "fancy", "première", "特級"]
+  expect model.grade([180.0, 5.0]).votes == [0, 1, 0, 0]
+}
+
 test "a measurement on a threshold goes left, and the next float goes right" {
   model = Model.load(small)
   expect model.leaves([120.1, 40.0]) == [0, 1, 0]
