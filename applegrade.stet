@@ -110,6 +110,11 @@ pub fn Model.load(text: Str) -> Model fails ModelError {
     not result.measurements.has("#") and not result.grades.has("#")
   }
 
+  // No name passes for two words, or for the start of a comment.
+  claim if succeeds {
+    every name in result.measurements + result.grades { not format.has_hidden_space(name) }
+  }
+
   // A model is refused just when the reader refuses it, and otherwise has all that was read.
   claim if reader.read_forest(text) fails error { fails refusal and refusal == error }
   claim if reader.read_forest(text) returns written {

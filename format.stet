@@ -51,10 +51,17 @@ pub spec fn lists(words: Words, keyword: [u8], names: [Text]) -> Bool {
   words.size == names.size + 1
     and names.size > 0
     and words[0] == keyword
-    and (every at, name in names { words[at + 1] == name })
+    and (every at, name in names { words[at + 1] == name and not has_hidden_space(name) })
     and every j in 0..names.size {
       every i in 0..j { names[i] != names[j] }
     }
+}
+
+// A reader would take one of these characters for the end of a word, or not see it at all.
+pub spec fn has_hidden_space(name: [u8]) -> Bool {
+  any code in utf8_chars(name) {
+    code is 0xa0 | 0x1680 | 0x2000..=0x200b | 0x202f | 0x205f | 0x2060 | 0x3000 | 0xfeff
+  }
 }
 
 // The trees start after the first three lines, and any `trust` and `assume` lines that follow
