@@ -30,6 +30,9 @@
     really read those numbers. A reading that's there is never replaced.
 15. A model with no `assume` line gives every answer that it gave before there were stand-ins.
 16. Stand-ins never change an assessment.
+17. No model that loads has a hidden space in a name.
+18. A model that lists no such name loads or is refused just as it did before those were refused,
+    and gives the same answers.
 
 ## Other rules
 - An infinite measurement isn't missing. It's compared like any other number, and -0 equals 0.
@@ -42,7 +45,8 @@
 - Loading reports only one problem: the first stray line break, or else the first of any other kind.
   A model that's cut short is reported at its last line.
 - An empty batch gets an empty list of verdicts or assessments.
-- A `trust` or `assume` line with several faults is reported for the first, from left to right.
+- A list of names, or a `trust` or `assume` line, with several faults is reported for the first, from
+  left to right.
 - With the packhouse benchmark's model on one core, assessing 50,000 apples takes at most four times
   as long as grading them when nothing is lost, and under half a second when each has lost a reading.
 - That model takes at most twice as long to load as it did before there were assessments. Other

@@ -169,7 +169,7 @@ A grade is **in the running** if its possible votes are more than zero, more tha
 ## The model format
 A model is text, like the one above. It has these lines, in this order:
 1. `apple-model 1`.
-2. `measurements` and their names. A name is one word, and can't be listed twice.
+2. `measurements` and their names. A name is one word, can't have a hidden space in it, and can't be listed twice.
 3. `grades` and their names, **from worst to best**.
 4. Any lines `trust MEASUREMENT LOW HIGH` and `assume MEASUREMENT NUMBER`, mixed in any order, and at most one of each kind for each measurement. Their numbers are read and rounded like thresholds, and LOW can't then be above HIGH. A stand-in needn't be in its measurement's range.
 5. One or more trees, each after a line that says `tree`. A tree is either `vote GRADE`, or `if MEASUREMENT <= NUMBER`, a tree, `else` and another tree.
@@ -178,6 +178,8 @@ A model is text, like the one above. It has these lines, in this order:
 Indentation, blank lines and lines that start with `#` are ignored. On any line, a `#` that's a whole word starts a comment, as in `grades cull fancy # worst first`. It and the rest of that line are ignored, and what's left has to be a good line by itself. That has two limits:
 - Except at the start of a line, a `#` in a longer word is part of that word, so that `#1` can be a grade. So `#grams` after a list of names is one more name. Write `# grams`.
 - A lone `#` can't be a name.
+
+A **hidden space** is U+00A0 (the no-break space), U+1680, U+2000 to U+200B, U+202F, U+205F, U+2060, U+3000 or U+FEFF. Pasted text often has them. They don't end a word, so a model is refused at the line that lists a name with one, and the error gives its code. A comment may have them, and a model may start with a byte order mark. Any other character that's hard to see is just part of a name.
 
 Lines end with LF or CR LF. A model is refused if it has any other line break inside a line, such as a lone CR, even in a comment.
 
@@ -223,7 +225,7 @@ These hold for every model and every apple. A **plain walk** follows a tree's br
 - **Nothing lost.** An apple with no lost reading is settled at the grade that grading gives, and its sure and possible votes are both its tally.
 - **Batches.** An apple gets the same verdict and the same assessment anywhere in any batch as it does alone.
 - **Refusals.** An apple is refused exactly when it has the wrong number of measurements, and a batch exactly when it has such an apple. The error gives the first one's position, and both counts.
-- **Loading.** A text loads exactly when all of it follows the model format, its numbers are finite, and no tree is deeper than `max_depth`. So one that's malformed or cut short is refused. A model that loads has the names, ranges, stand-ins and trees as they're written, and nothing from after a lone `#`.
+- **Loading.** A text loads exactly when all of it follows the model format, its numbers are finite, and no tree is deeper than `max_depth`. So one that's malformed or cut short is refused. A model that loads has the names, ranges, stand-ins and trees as they're written, and nothing from after a lone `#`. None of its names has a hidden space.
 - **No crashes.** Each call in the first table ends, and never panics. That covers every index, shift and size in the vector layout.
 
 The proofs stop here:
@@ -231,7 +233,6 @@ The proofs stop here:
 - They trust the standard library. Among other things, it splits a text into lines and words, turns a number into a float, keeps a shared batch in order, and sorts the measurements to retake.
 - They're about the source code, and not the vector instructions that the compiler picks. They say nothing about time or memory, and leave out running out of memory, or of stack while loading recurses five levels deep.
 - Grading is proved to find each tree's vote, and not its very leaf, since leaves that vote alike may share a bit.
-- A no-break space doesn't end a word. So a `#` beside one isn't a lone `#`, and after a list of names that note is read as more names.
 - There's no checksum, so a model with a changed digit, or with a whole tree lost or repeated, is just another good model.
 
 The lemmas are in proofs/. Some guards that the proofs rule out are still compiled in.

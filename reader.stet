@@ -21,6 +21,7 @@ pub type Problem =
   | repeated_range(Text)
   | backward_range(Text)
   | repeated_stand_in(Text)
+  | hidden_space(Text, Char)
 
 pub ModelError is Shown {
   fn text(self) -> Text {
@@ -36,6 +37,8 @@ pub ModelError is Shown {
       :repeated_range(name) => "`{name}` already has a trusted range"
       :backward_range(name) => "the trusted range of `{name}` starts above where it ends"
       :repeated_stand_in(name) => "`{name}` already has a stand-in"
+      :hidden_space(name, space) =>
+        "the name `{name}` has a hidden space in it, U+{Int(space).hex(4).upper_ascii()}"
     }
 
     "line {@line}: {reason}"
@@ -156,15 +159,31 @@ fn read_names(edit lines: Lines, keyword: Str) -> Names fails ModelError {
 
   var names = Map<Text, Size>()
   for done, name in words[1..] {
-    invariant names.size == done
-      and are_in_order(names)
-      and every at, key in names.keys() { key == words[at + 1] }
+    invariant names.size == done and are_in_order(names) and every at, key in names.keys() {
+      key == words[at + 1] and not format.has_hidden_space(key)
+    }
 
+    if first_hidden_space(name) is some(space) { fail lines.error(:hidden_space(name, space)) }
     if names.has(name) { fail lines.error(:repeated_name(name)) }
     names[name] = names.size
   }
 
   names
+}
+
+// These don't end a word, though they may look as if they did. So one beside a `#` would turn a
+// note into names.
+fn first_hidden_space(name: Str) -> Char? {
+  claim (result is not none) == format.has_hidden_space(name)
+
+  for c in name.chars {
+    if c is '\u{a0}' | '\u{1680}' | '\u{2000}'..='\u{200b}' | '\u{202f}' | '\u{205f}' | '\u{2060}'
+        | '\u{3000}' | '\u{feff}' {
+      return c
+    }
+  }
+
+  none
 }
 
 // Reads any `trust` and `assume` lines that come next, and returns each measurement's range and

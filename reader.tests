@@ -139,7 +139,7 @@ test "a model that's cut short is reported at its last line, even if that's only
 }
 
 test "a # in a longer word is part of that word, unless it starts a line" {
-  word = each("#grams", "##", "no#", "no#1", "#\u{a0}grams")
+  word = each("#grams", "##", "no#", "no#1")
   text = with_tree("#{word} is ignored\nvote {word}")
   forest = read_forest(text.replace("color", "color {word}").replace("cull", "cull {word}"))
   expect forest == Forest {
@@ -151,6 +151,41 @@ test "a # in a longer word is part of that word, unless it starts a line" {
   }
 
   expect read_forest(with_tree("vote cull {word}")) fails ModelError { line: 5, .. }
+}
+
+test "a name is refused for a hidden space, and not for a character beside one" {
+  first = each(0x80, 0x1600, 0x2000, 0x2f80, 0xfe80, 0x1_fe80)
+  var refused = List<Int>()
+  for code in first - 1..first + 0x100 {
+    c = Char.of(u32(code)) else panic("these are all characters")
+    answer = refusal(with_tree("vote cull").replace("fancy", "a{c}b"))
+    if answer.contains("hidden space") { refused.push(code) }
+    expect answer == "accepted" or refused.has(code) or code is 0x85 | 0x2028 | 0x2029
+  }
+
+  expect refused == match first {
+    0x80 => [0xa0]
+    0x1600 => [0x1680]
+    0x2000 => List.filled_by(12, at => 0x2000 + at) + [0x202f, 0x205f, 0x2060]
+    0x2f80 => [0x3000]
+    0xfe80 => [0xfeff]
+    else => []
+  }
+}
+
+test "a list of names is reported for its first fault, wherever a hidden space is in the name" {
+  name = each("\u{3000}", "\u{3000}b", "b\u{3000}", "é\u{3000}b\u{a0}")
+  expect refusal("apple-model 1\n\nmeasurements a {name} a")
+    == "line 3: the name `{name}` has a hidden space in it, U+3000"
+  expect refusal("apple-model 1\n\nmeasurements a a {name}") == "line 3: `a` is listed twice"
+}
+
+test "a hidden space outside a list of names is part of a word, like any other character" {
+  expect refusal("apple-model 1\nmeasurements\u{a0}a b")
+    == "line 2: expected `measurements` and at least one name"
+  expect refusal(with_tree("vote cull\u{a0}"))
+    == "line 5: `cull\u{a0}` isn't one of the model's grades"
+  expect read_forest(with_tree("vote cull #\u{a0}note")) fails ModelError { line: 5, .. }
 }
 
 test "a tree may be five splits deep on either side, and no deeper" {
