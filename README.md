@@ -122,32 +122,36 @@ const model_text = """
 
 fn main() {
   model = Model.load(model_text)
-  apples: List<List<F32>> = [[180.0, 5.0], [missing, 200.0], [180.0, -1.0], [0.0, 5.0]]
+  apples: List<List<F32>> = [
+    [600.0, 5.0],
+    [missing, 200.0],
+    [180.0, -1.0],
+    [601.0, 5.0],
+    [180.0, 2001.0],
+  ]
 
-  var with_losses = 0, again = 0
-  for assessment in model.assess_batch(apples) {
-    if not assessment.lost.is_empty() { with_losses += 1 }
+  for index, assessment in model.assess_batch(apples) {
+    apple = apples[index]
     if assessment.is_settled() {
-      Console.print("pack as {model.grades[assessment.worst]}")
+      Console.print("{apple}: pack as {model.grades[assessment.worst]}")
       continue
     }
 
-    again += 1
-    Console.print("{model.grades[assessment.worst]} to {model.grades[assessment.best]}")
+    (worst, best) = (model.grades[assessment.worst], model.grades[assessment.best])
+    Console.print("{apple}: {worst} to {best}, so send it round")
     for at in assessment.retake { Console.print("  retake {model.measurements[at]}") }
   }
-
-  Console.print("{with_losses} lost a reading, and {again} of those go round again")
 }
 ```
 ```text
-pack as fancy
-pack as cull
-cull to fancy
+[600, 5]: pack as fancy
+[NaN, 200]: pack as cull
+[180, -1]: cull to fancy, so send it round
   retake blemish_mm2
-juice to fancy
+[601, 5]: juice to fancy, so send it round
   retake weight_g
-3 lost a reading, and 2 of those go round again
+[180, 2001]: cull to fancy, so send it round
+  retake blemish_mm2
 ```
 
 A reading is **lost** if it's missing, with or without a stand-in, or outside its measurement's trusted range. One that's right on a bound is trusted. `model.ranges` has each measurement's `Range`, with its `low` and `high`, or none. Grading and `model.leaves` ignore the ranges.

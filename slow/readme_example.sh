@@ -5,20 +5,11 @@
 set -e
 cd "$(dirname "$0")/.."
 
-# Prints the README's block of this language that has this number.
-block() {
-  awk -v fence="\`\`\`$1" -v wanted="$2" '
-    $0 == "```" { inside = 0 }
-    inside { print }
-    $0 == fence { inside = ++seen == wanted }
-  ' README.md
-}
-
 # A careful sorter has to prove the examples' indexes.
 for example in 1 2 3; do
   for first_line in "" "must only panic explicitly"; do
-    printed=$({ echo "$first_line"; block stet $example; } | testing/as_user.sh)
+    printed=$({ echo "$first_line"; testing/readme_block.sh stet $example; } | testing/as_user.sh)
     echo "$printed"
-    test "$printed" = "$(block text $example)"
+    test "$printed" = "$(testing/readme_block.sh text $example)"
   done
 done
