@@ -120,27 +120,31 @@ const model_text = """
   end
   """
 
-fn main() {
-  model = Model.load(model_text)
-  apples: List<List<F32>> = [
-    [600.0, 5.0],
-    [missing, 200.0],
-    [180.0, -1.0],
-    [601.0, 5.0],
-    [180.0, 2001.0],
-  ]
+// A real sorter would ask its sensors. Here an apple comes with what they'd read on each pass.
+data Apple { first: List<F32>, second: List<F32> }
 
-  for index, assessment in model.assess_batch(apples) {
+fn sort_apples(model: Model, apples: [Apple]) {
+  for index, assessment in model.assess_batch(apples.map(apple => apple.first)) {
     apple = apples[index]
     if assessment.is_settled() {
-      Console.print("{apple}: pack as {model.grades[assessment.worst]}")
+      Console.print("{apple.first}: pack as {model.grades[assessment.worst]}")
       continue
     }
 
     (worst, best) = (model.grades[assessment.worst], model.grades[assessment.best])
-    Console.print("{apple}: {worst} to {best}, so send it round")
+    Console.print("{apple.first}: {worst} to {best}, so send it round")
     for at in assessment.retake { Console.print("  retake {model.measurements[at]}") }
   }
+}
+
+fn main() {
+  sort_apples(Model.load(model_text), [
+    Apple { first: [600.0, 5.0], second: [600.0, 5.0] },
+    Apple { first: [missing, 200.0], second: [180.0, 200.0] },
+    Apple { first: [180.0, -1.0], second: [180.0, 5.0] },
+    Apple { first: [601.0, 5.0], second: [601.0, 5.0] },
+    Apple { first: [180.0, 2001.0], second: [180.0, 2001.0] },
+  ])
 }
 ```
 ```text
