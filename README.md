@@ -96,7 +96,7 @@ Grading and `model.leaves` treat a missing reading as though the sensor had give
 A stand-in is only a guess, so **assessments ignore it**. The reading is still lost, and may still have to be retaken.
 
 ## Lost readings
-Grading gives every apple a grade, even from a reading that's missing or absurd. An assessment says whether such a reading matters. This sorter packs the apples that are settled, and sends the others round again.
+Grading gives every apple a grade, even from a reading that's missing or absurd. An assessment says whether such a reading matters. This sorter packs the apples that are settled. It sends the others round once, and then packs each as the worst grade of its second assessment.
 ```stet
 import orchard/applegrade { Model, missing }
 
@@ -124,6 +124,7 @@ const model_text = """
 data Apple { first: List<F32>, second: List<F32> }
 
 fn sort_apples(model: Model, apples: [Apple]) {
+  var again = List<Apple>()
   for index, assessment in model.assess_batch(apples.map(apple => apple.first)) {
     apple = apples[index]
     if assessment.is_settled() {
@@ -134,6 +135,12 @@ fn sort_apples(model: Model, apples: [Apple]) {
     (worst, best) = (model.grades[assessment.worst], model.grades[assessment.best])
     Console.print("{apple.first}: {worst} to {best}, so send it round")
     for at in assessment.retake { Console.print("  retake {model.measurements[at]}") }
+    again.push(apple)
+  }
+
+  // No apple goes round twice, even if it still isn't settled.
+  for index, assessment in model.assess_batch(again.map(apple => apple.second)) {
+    Console.print("{again[index].first}: pack as {model.grades[assessment.worst]}")
   }
 }
 
@@ -156,7 +163,14 @@ fn main() {
   retake weight_g
 [180, 2001]: cull to fancy, so send it round
   retake blemish_mm2
+[180, -1]: pack as fancy
+[601, 5]: pack as juice
+[180, 2001]: pack as cull
 ```
+
+**Limit the rounds.** Retaking only settles an apple if the new readings are trusted. An apple that really weighs 601 g reads the same every time, and so does a broken sensor, so without a limit that apple would go round forever.
+
+**The worst grade is safe** because the real grade is never below it, whatever the lost readings really were. So an apple may be sold for less than it's worth, as that 601 g one is, but not for more, so long as its trusted readings are right.
 
 A reading is **lost** if it's missing, with or without a stand-in, or outside its measurement's trusted range. One that's right on a bound is trusted. `model.ranges` has each measurement's `Range`, with its `low` and `high`, or none. Grading and `model.leaves` ignore the ranges.
 
@@ -258,6 +272,7 @@ The lemmas are in proofs/. Some guards that the proofs rule out are still compil
 - That `max_depth` is five, and that CR LF and a byte order mark make no difference.
 - That adding a comment to a line's text changes nothing else. The proofs start from the line's words, and ignore those from a lone `#` on.
 - That optimized builds give the same answers. test/full_size.sh grades and assesses 50,000 apples, with the processor's own vector instructions and on several cores.
+- That the sorter under "Lost readings" packs every apple after one round at most, and never above its real grade (test/readme_sorter.sh).
 - That the examples above release and print what's shown, with or without `must only panic explicitly` (slow/readme_example.sh), and that a user can prove their indexes, and claims about what each call returns (the other scripts in slow/).
 
 The tests have a plain walk and a plain assessment of their own, in testing/plain.stet, which shares no code with the package or its claims. The two are compared on generated models, with measurements that are on a threshold, one float to either side, infinite or missing, and with stand-ins that are as close. That would also catch a slip that walk.stet, reach.stet or format.stet shared with the code.
