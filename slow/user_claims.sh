@@ -10,6 +10,10 @@ import orchard/applegrade { Assessment, Model, Verdict }
 fn load(text: Str) -> Model {
   claim never panics except ["deep recursion"]
   claim terminates
+  claim if succeeds { not result.grades.has("#") }
+  claim if succeeds {
+    every name in result.grades { not name.char_list().has('\u{a0}') }
+  }
 
   Model.load(text)
 }
@@ -20,6 +24,11 @@ fn grade(model: Model, apple: [F32]) -> Verdict {
   claim fails == (apple.size != model.measurements.size)
   claim if succeeds { model.is_tally(result.votes, apple) and result.follows_its_votes() }
   claim if succeeds { result.votes.sum() == model.tree_count }
+  claim if succeeds {
+    every worse in 0..result.grade { result.votes[worse] < result.votes[result.grade] }
+  }
+
+  claim if fails count { count.needed == model.measurements.size and count.given == apple.size }
 
   model.grade(apple)
 }
@@ -30,6 +39,12 @@ fn grade_batch(model: Model, apples: [List<F32>]) -> List<Verdict> {
   claim fails == apples.any(apple => apple.size != model.measurements.size)
   claim if succeeds {
     result.size == apples.size and every at, apple in apples { result[at] == model.grade(apple) }
+  }
+
+  claim if fails bad {
+    apples[bad.index].size == bad.count.given
+      and bad.count.given != bad.count.needed
+      and every apple in apples[..bad.index] { apple.size == model.measurements.size }
   }
 
   model.grade_batch(apples)
