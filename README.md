@@ -262,7 +262,7 @@ The lemmas are in proofs/. Some guards that the proofs rule out are still compil
 ### In your own program
 - The first `stet add` on a machine proves much of this again, which takes over a minute. A plain release then needs none of it.
 - `stet prove deps` proves all of the package's claims again in your project.
-- Your own claims can rest on most of these rules, and your release then proves the ones that they need. For now they can't rest on **The real grade** or **Retaking**: a release fails if your proof calls `real_grade_is_in_the_running`, `retaking_settles` or `nothing_lost_is_settled` (see REVIEWS.md).
+- Your own claims can rest on these rules, and your release then proves the ones that they need. Some are offered as laws for your proof to call, as in `proof applegrade.retaking_settles(model, apple, retaken)`. The other laws are `real_grade_is_in_the_running`, `nothing_lost_is_settled`, `stand_ins_count_as_readings`, `only_gaps_are_filled` and `votes_come_from_leaves`. The trees and the format's terms are private, so your claims can use what follows from **Leaves** and **Loading**, but can't restate them.
 - Under `must only panic explicitly`, `model.grades[verdict.grade]` and `verdict.votes[verdict.grade]` are proved for a verdict from `grade` or `grade_batch`. For that, a large batch's verdicts are checked again on every call, though the check is proved never to fail.
 - So are the lookups of an assessment's `worst` and `best` in `model.grades`, and of its `lost` and `retake` in `model.measurements`, alone or from a batch. Those have checks of the same kind.
 - Code under `must not panic` can't call the package. That line doesn't use the package's longer claims to rule out its guards, and loading has no proved limit on its stack. A function that grades apples can say `claim never panics` instead.

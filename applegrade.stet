@@ -409,6 +409,10 @@ spec fn Model.doubts(self, apple: [F32]) -> List<Int> {
     .map(at => reach.trees_in_doubt(@trees, reach.trusted(@ranges, apple), at))
 }
 
+// Any other apple is refused. A law tests this before it assesses one, since in a user's release a
+// law's lists may be too long to pass to code.
+spec fn Model.fits(self, apple: [F32]) -> Bool { apple.size == @measurements.size }
+
 // Whatever the lost readings really were, grading the apple with them gives a grade from its worst
 // to its best.
 pub proof fn real_grade_is_in_the_running(model: Model, apple: [F32], real: [F32]) {
@@ -417,9 +421,13 @@ pub proof fn real_grade_is_in_the_running(model: Model, apple: [F32], real: [F32
     reach.is_lost(model.ranges, apple, at) or identical(real[at], value)
   }
 
-  claim if model.assess(apple) returns assessment and model.grade(real) returns verdict {
+  claim if model.fits(apple)
+      and model.assess(apple) returns assessment
+      and model.grade(real) returns verdict {
     assessment.worst <= verdict.grade <= assessment.best
   }
+
+  if not model.fits(apple) { return }
 
   // Stand-ins only replace missing readings, which are lost.
   prove reach.agrees(model.filled(real), reach.trusted(model.ranges, apple))
@@ -432,10 +440,14 @@ pub proof fn real_grade_is_in_the_running(model: Model, apple: [F32], real: [F32
 
 // Trusted readings for just the measurements to retake always settle the apple.
 pub proof fn retaking_settles(model: Model, apple: [F32], retaken: [F32]) {
-  claim if model.assess(apple) returns first and model.assess(retaken) returns second {
+  claim if model.fits(apple)
+      and model.fits(retaken)
+      and model.assess(apple) returns first
+      and model.assess(retaken) returns second {
     if model.is_retake(retaken, apple, first.retake) { second.is_settled() }
   }
 
+  if not model.fits(apple) { return }
   if model.assess(apple) returns first and model.is_retake(retaken, apple, first.retake) {
     second_is_settled(model, apple, first, retaken, model.assessment(retaken))
   }
@@ -456,13 +468,15 @@ pub spec fn Model.is_retake(self, retaken: [F32], apple: [F32], measurements: [S
 // votes are both its tally.
 pub proof fn nothing_lost_is_settled(model: Model, apple: [F32]) {
   require every at in 0..apple.size { not reach.is_lost(model.ranges, apple, at) }
-  claim if model.assess(apple) returns assessment and model.grade(apple) returns verdict {
+  claim if model.fits(apple)
+      and model.assess(apple) returns assessment
+      and model.grade(apple) returns verdict {
     assessment.worst == assessment.best == verdict.grade
       and assessment.sure == verdict.votes
       and assessment.possible == verdict.votes
   }
 
-  if apple.size == model.measurements.size {
+  if model.fits(apple) {
     tally_is_sure(model, apple)
     own_grade_is_running(model, apple)
   }
