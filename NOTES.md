@@ -33,6 +33,7 @@
 17. No model that loads has a hidden space in a name.
 18. A model that lists no such name loads or is refused just as it did before those were refused,
     and gives the same answers.
+19. Whatever README.md says that my own program can prove is proved in a release from my own project.
 
 ## Other rules
 - An infinite measurement isn't missing. It's compared like any other number, and -0 equals 0.

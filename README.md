@@ -263,9 +263,13 @@ The lemmas are in proofs/. Some guards that the proofs rule out are still compil
 - The first `stet add` on a machine proves much of this again, which takes over a minute. A plain release then needs none of it.
 - `stet prove deps` proves all of the package's claims again in your project.
 - Your own claims can rest on these rules, and your release then proves the ones that they need. Some are offered as laws for your proof to call, as in `proof applegrade.retaking_settles(model, apple, retaken)`. The other laws are `real_grade_is_in_the_running`, `nothing_lost_is_settled`, `stand_ins_count_as_readings`, `only_gaps_are_filled` and `votes_come_from_leaves`. The trees and the format's terms are private, so your claims can use what follows from **Leaves** and **Loading**, but can't restate them.
-- Under `must only panic explicitly`, `model.grades[verdict.grade]` and `verdict.votes[verdict.grade]` are proved for a verdict from `grade` or `grade_batch`. For that, a large batch's verdicts are checked again on every call, though the check is proved never to fail.
-- So are the lookups of an assessment's `worst` and `best` in `model.grades`, and of its `lost` and `retake` in `model.measurements`, alone or from a batch. Those have checks of the same kind.
-- Code under `must not panic` can't call the package. That line doesn't use the package's longer claims to rule out its guards, and loading has no proved limit on its stack. A function that grades apples can say `claim never panics` instead.
+- Under `must only panic explicitly`, these lookups are proved:
+  - `model.grades[verdict.grade]` and `verdict.votes[verdict.grade]`.
+  - An assessment's `worst` and `best` in `model.grades`, and its `lost` and `retake` in `model.measurements`.
+  - `apples[bad.index]`, for the `BadApple` from grading or assessing `apples`.
+  - A leaf from `model.leaves`, at each position below `model.tree_count`.
+- The verdict or the assessment may be alone, or from a batch, even one that you've filtered or sorted. A release that needs the package's long claims for such a lookup proves them again, which takes about a minute the first time. To spare the plain lookups that wait, some answers are checked again on every call, though the checks are proved never to fail.
+- Code under `must not panic` can't load a model, since loading has no proved limit on its stack. A function that grades apples can say `claim never panics` instead.
 
 ## What's only tested
 - Which line and problem a refused model reports, and the wording of errors.
@@ -273,6 +277,6 @@ The lemmas are in proofs/. Some guards that the proofs rule out are still compil
 - That adding a comment to a line's text changes nothing else. The proofs start from the line's words, and ignore those from a lone `#` on.
 - That optimized builds give the same answers. test/full_size.sh grades and assesses 50,000 apples, with the processor's own vector instructions and on several cores.
 - That the sorter under "Lost readings" packs every apple after one round at most, and never above its real grade (test/readme_sorter.sh).
-- That the examples above release and print what's shown, with or without `must only panic explicitly` (slow/readme_example.sh), and that a user can prove their indexes, and claims about what each call returns (the other scripts in slow/).
+- That the examples above release and print what's shown, with or without `must only panic explicitly` (slow/readme_example.sh), and that a user can prove their indexes, and claims that rest on each call and each law (the other scripts in slow/).
 
 The tests have a plain walk and a plain assessment of their own, in testing/plain.stet, which shares no code with the package or its claims. The two are compared on generated models, with measurements that are on a threshold, one float to either side, infinite or missing, and with stand-ins that are as close. That would also catch a slip that walk.stet, reach.stet or format.stet shared with the code.

@@ -225,7 +225,7 @@ pub fn Model.grade_batch(self, apples: [List<F32>]) -> List<Verdict> fails BadAp
   verdicts = parallel.map(apples, apple => @verdict(apple))
 
   // This is proved never to fail. But without it, the short claim above is too hard for a user's
-  // release to prove through `parallel.map`, and so it can't prove their indexes.
+  // release to prove through `parallel.map`, and their indexes would need the long ones.
   if not verdicts.all(verdict => verdict.grade < verdict.votes.size == @grades.size) { never }
   verdicts
 }
@@ -306,7 +306,7 @@ pub fn Model.assess_batch(self, apples: [List<F32>]) -> List<Assessment> fails B
   if @is_small(apples) { return apples.map(apple => @assessment(apple)) }
   assessed = parallel.map(apples, apple => @assessment(apple))
 
-  // As in `grade_batch`, these never fail, but a user's release needs them to prove their indexes.
+  // As in `grade_batch`, these never fail, but they keep the proofs of a user's indexes short.
   if not assessed.all(one => @has_grades_of(one)) { never }
   if not assessed.all(one => one.lost.all(at => at < @measurements.size)) { never }
   if not assessed.all(one => one.retake.all(at => at < @measurements.size)) { never }
@@ -380,8 +380,8 @@ fn Model.assessment(self, apple: [F32]) -> Assessment {
     and counts.doubts == @doubts(apple)
   assessment = assessments.from_counts(lost, counts)
 
-  // This is proved never to fail. But without it, a user's release can't prove their lookups of the
-  // measurements to retake.
+  // This is proved never to fail. But without it, a user's lookups of the measurements to retake
+  // would need the long claims.
   if not assessment.retake.all(at => at < @measurements.size) { never }
   assessment
 }

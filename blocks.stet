@@ -197,7 +197,8 @@ fn leaves_between(first: Size, end: Size) -> u32 {
 // Returns each tree's mask of the leaves that survive. Only the claims read `_apple`.
 inline fn Block.survivors(self, pages: [Page], has_missing: Bool, _apple: [F32]) -> Masks {
   proved require every tree in @trees { walk.measurements_needed(tree) <= pages.size * page_size }
-  proved require holds_apple(pages, _apple) and has_missing == _apple.any(value => value.is_nan())
+  proved require holds_apple(pages, _apple)
+    and has_missing == _apple.any(value => walk.is_missing(value))
   claim every lane in 0..@tree_count {
     result[lane].trailing_zeros() == walk.leaf(@trees[lane], _apple)
   }

@@ -70,16 +70,19 @@ pub fn Ladders.count(self) -> Size { @ladders.size }
 // The step of the next ladder's rank 0.
 pub fn Ladders.step_count(self) -> Int { @rungs.size * rung_size }
 
+// The same for claims, since a `proved require` mustn't call code.
+pub spec fn Ladders.next_step(self) -> Int { @rungs.size * rung_size }
+
 // The thresholds go from the highest to the lowest.
 internal fn Ladders.add(edit self, measurement: Size, thresholds: [F32]) {
   require thresholds.size <= max_thresholds
-  proved require go_down(thresholds) and @step_count() < 1 << 32
+  proved require go_down(thresholds) and @next_step() < 1 << 32
   claim identical(
     @listings(),
     (old self).listings()
-      + [Listing { measurement, thresholds, first_step: (old self).step_count() }],
+      + [Listing { measurement, thresholds, first_step: (old self).next_step() }],
   )
-  claim 2 <= @step_count() - (old self).step_count() - thresholds.size < 2 + rung_size
+  claim 2 <= @next_step() - (old self).next_step() - thresholds.size < 2 + rung_size
 
   var ladder = Ladder {
     pivots: [F32.nan(); pivot_count],

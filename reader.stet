@@ -193,7 +193,7 @@ fn read_settings(edit lines: Lines, measurements: Names) -> (List<Range?>, List<
   spec statements = (old lines).statements()
   spec end = format.first_tree(statements)
 
-  proved require every _, place in measurements { place < measurements.size }
+  proved require are_in_range(measurements)
   proved require are_in_order(measurements) and lines.position() == 3 <= lines.statements().size
   claim lines.all == old lines.all
   claim if succeeds { result.0.size == result.1.size == measurements.size }
@@ -245,8 +245,7 @@ type Levels = Int where 0 <= it <= trees.max_depth
 
 fn read_tree(edit lines: Lines, measurements: Names, grades: Names, levels: Levels) -> Tree
     fails ModelError {
-  proved require every _, place in measurements { place < measurements.size }
-  proved require every _, place in grades { place < grades.size }
+  proved require are_in_range(measurements) and are_in_range(grades)
   proved require are_in_order(measurements) and are_in_order(grades)
   claim if succeeds { is_sound(result, levels, measurements.size, grades.size) }
   claim lines.all.size - lines.done <= old (lines.all.size - lines.done)

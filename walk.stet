@@ -15,9 +15,12 @@ pub spec fn filled(stand_ins: [F32?], apple: [F32]) -> List<F32> {
   })
 }
 
+// Only a NaN differs from itself. `is_nan` is code, which a `proved require` mustn't call.
+pub spec fn is_missing(value: F32) -> Bool { value != value }
+
 pub spec fn goes_left(question: Question, apple: [F32]) -> Bool {
   value = reading(apple, question.measurement)
-  if value.is_nan() { question.missing_goes_left } else { value <= question.threshold }
+  if is_missing(value) { question.missing_goes_left } else { value <= question.threshold }
 }
 
 pub spec fn leaf_count(tree: Tree) -> Int {

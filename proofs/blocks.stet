@@ -63,7 +63,7 @@ spec fn holds_apple(pages: [Page], apple: [F32]) -> Bool {
 
 // No split has this lane of the comparison at this position among its page's.
 spec fn is_free(comparisons: Map<Size, List<Comparison>>, page: Int, at: Int, lane: Lane) -> Bool {
-  shared = comparisons.get(page) else return true
+  shared = SpecMap.of(comparisons).get(page) else return true
   comparison = shared.get(at) else return true
   comparison.clears[lane] == 0
 }
@@ -243,5 +243,5 @@ spec fn are_needed(
 }
 
 spec fn count_on(comparisons: Map<Size, List<Comparison>>, page: Int) -> Int {
-  if comparisons.get(page) is some(shared) { shared.size } else { 0 }
+  if SpecMap.of(comparisons).get(page) is some(shared) { shared.size } else { 0 }
 }

@@ -3,7 +3,11 @@ part of reader
 
 // A name's place is its position among the keys.
 spec fn are_in_order(names: Names) -> Bool {
-  every name, place in names { names.keys().get(place) == name }
+  every name, place in names { SpecMap.of(names).keys().get(place) == name }
+}
+
+spec fn are_in_range(names: Names) -> Bool {
+  every _, place in names { place < SpecMap.of(names).size() }
 }
 
 spec fn Lines.statements(self) -> List<format.Words> { format.statements(@all) }

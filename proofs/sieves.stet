@@ -19,8 +19,20 @@ spec fn any_filed_clears(asking: Map<Size, List<PlacedSplit>>, apple: [F32], cel
   any _, splits in asking { any_clears(splits, apple, cell) }
 }
 
+// The cell is one of the bits on this side of the split.
+spec fn PlacedSplit.has(self, side: Side, cell: Cell) -> Bool {
+  is_left = @place.covers(@split.left, cell)
+  is_right = @place.covers(@split.right, cell)
+  match side {
+    :left => is_left
+    :right => is_right
+    :both => is_left or is_right
+    :if_missing => if @split.question.missing_goes_left { is_right } else { is_left }
+  }
+}
+
 spec fn any_has(splits: [PlacedSplit], side: Side, cell: Cell) -> Bool {
-  any placed in splits { placed.place.covers(side.bits(placed.split), cell) }
+  any placed in splits { placed.has(side, cell) }
 }
 
 spec fn any_level_has(levels: [List<PlacedSplit>], side: Side, cell: Cell) -> Bool {
@@ -153,7 +165,7 @@ spec fn Sieve.has_routes(self) -> Bool {
 
 // Every step that an apple can reach has a route.
 pub spec fn Sieve.is_tidy(self) -> Bool {
-  @has_routes() and @routes.size <= @ladders.step_count() and every ladder in @ladders.listings() {
+  @has_routes() and @routes.size <= @ladders.next_step() and every ladder in @ladders.listings() {
     0 <= ladder.first_step and ladder.first_step + ladder.thresholds.size + 2 <= @routes.size
   }
 }
@@ -462,7 +474,7 @@ proof fn ladder_is_added(
   levels: [List<PlacedSplit>],
   thresholds: [F32],
 ) {
-  spec first_step = before.ladders.step_count()
+  spec first_step = before.ladders.next_step()
   spec added = ladders.Listing { measurement, thresholds, first_step }
 
   require are_levels(levels, measurement),
@@ -531,10 +543,10 @@ proof fn runs_have_every_split(splits: [PlacedSplit]) {
 
 // A split takes at most six entries, and 32 steps.
 spec fn Sieve.has_room_for(self, splits: Int) -> Bool {
-  @clears.size + 6 * splits <= max_entries and @ladders.step_count() + 32 * splits < 1 << 32
+  @clears.size + 6 * splits <= max_entries and @ladders.next_step() + 32 * splits < 1 << 32
 }
 
 spec fn Sieve.grew_by(self, earlier: Sieve, splits: Int) -> Bool {
   @clears.size <= earlier.clears.size + 6 * splits
-    and @ladders.step_count() <= earlier.ladders.step_count() + 32 * splits
+    and @ladders.next_step() <= earlier.ladders.next_step() + 32 * splits
 }
