@@ -1,9 +1,7 @@
 # Notes
 
 ## Open questions
-- Should a stand-in count as a reading in an assessment? It's taken not to, since a stand-in is a
-  guess, and rule 9 is about what the reading really was. So a missing reading is still lost, and
-  may still have to be retaken (rule 16).
+None.
 
 ## Rules that must always hold
 1. Each tree picks the leaf that I'd reach by walking its branches by hand, even when a measurement
@@ -48,6 +46,7 @@
 - An empty batch gets an empty list of verdicts or assessments.
 - A list of names, or a `trust` or `assume` line, with several faults is reported for the first, from
   left to right.
+- A wrapper for another language may have to copy assessments and errors into its own types.
 - With the packhouse benchmark's model on one core, assessing 50,000 apples takes at most four times
   as long as grading them when nothing is lost, and under half a second when each has lost a reading.
 - That model takes at most twice as long to load as it did before there were assessments. Other

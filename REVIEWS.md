@@ -1,5 +1,8 @@
 # Reviews
 
+The bugs below have been mended, and the owner has answered the questions in the ticket at cec91c0,
+apart from the one on where a batch stays on one core.
+
 ## 2027-01-07, at 1d32a74
 I found one bug, which stops a user's release. I saw no wrong grade, tally, leaf or assessment.
 
