@@ -187,6 +187,8 @@ inline fn Overlay.search(self, values: [Values; split_count], _readings: [F32]) 
 
   var grades = [[u32(0); lanes]; node_count], splits = [[u32(0); lanes]; node_count]
   for leaf in 0..leaf_count { grades[split_count + leaf] = @votes[leaf] }
+
+  // The search starts from the leaves, each of which reaches just its own vote.
   prove every k, heap in @heaps {
     every leaf in 0..leaf_count {
       are_reached(heap, split_count + leaf, _readings, @votes[leaf][k], 0)

@@ -419,6 +419,7 @@ proof fn step_up(
   claim after.has_routes() and after.keeps(earlier)
   claim after.have_lefts(top, levels, n)
 
+  // What's added to step n is just the left branches of the levels below it.
   prove every cell: Cell { has(lefts, cell) == is_left_below(levels, n, cell) }
 
   // The other steps that share one of step n's entries gain only their own left branches.
