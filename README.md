@@ -168,7 +168,7 @@ fn main() {
 [180, 2001]: pack as cull
 ```
 
-**Limit the rounds.** Retaking only settles an apple if the new readings are trusted. An apple that really weighs 601 g reads the same every time, and so does a broken sensor, so without a limit that apple would go round forever.
+**Limit the rounds.** Retaking only settles an apple if the new readings are trusted. An apple that really weighs 601 g reads the same every time, so without a limit it would go round forever. So might any apple, once a sensor has broken.
 
 **The worst grade is safe** because the real grade is never below it, whatever the lost readings really were. So an apple may be sold for less than it's worth, as that 601 g one is, but not for more, so long as its trusted readings are right.
 
@@ -201,7 +201,7 @@ Indentation, blank lines and lines that start with `#` are ignored. On any line,
 - Except at the start of a line, a `#` in a longer word is part of that word, so that `#1` can be a grade. So `#grams` after a list of names is one more name. Write `# grams`.
 - A lone `#` can't be a name.
 
-A **hidden space** is U+00A0 (the no-break space), U+1680, U+2000 to U+200B, U+202F, U+205F, U+2060, U+3000 or U+FEFF. Pasted text often has them. They don't end a word, so a model is refused at the line that lists a name with one, and the error gives its code. A comment may have them, and a model may start with a byte order mark. Any other character that's hard to see is just part of a name.
+A **hidden space** is U+00A0 (the no-break space), U+1680, U+2000 to U+200B, U+202F, U+205F, U+2060, U+3000 or U+FEFF. Pasted text often has them. They don't end a word, so a model is refused at the line that lists a name with one, and the error gives its code. A comment may have them, and a model may start with a byte order mark. Any other character that's hard to see is just part of a name, unless it's a line break.
 
 Lines end with LF or CR LF. A model is refused if it has any other line break inside a line, such as a lone CR, even in a comment.
 
