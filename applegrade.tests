@@ -24,6 +24,13 @@ const small = """
   end
   """
 
+// Returns the message for a model that's refused, or else "accepted". Each problem has its own
+// wording, so a message says which one it was.
+pub fn refusal(text: Str) -> Text {
+  _ = Model.load(text) catch e { return "{e}" }
+  "accepted"
+}
+
 fn above(value: F32) -> F32 { value.nextafter(F32.infinity()) }
 
 // This has up to four blocks of trees, from stubs to full ones, and four pages of measurements.
@@ -45,10 +52,28 @@ test "a model says what it needs and what it gives" {
 }
 
 test "a bad model is refused with its line" {
-  expect Model.load(small.replace("vote cull", "vote pie")) fails ModelError {
-    line: 16,
-    problem: :unknown_grade("pie"),
-  }
+  expect refusal(small.replace("vote cull", "vote pie"))
+    == "line 16: `pie` isn't one of the model's grades"
+}
+
+test "each problem has its own wording" {
+  (problem, wording) = each(
+    (Problem.expected("`else`"), "expected `else`"),
+    (Problem.cut_short, "the model stops before its `end`"),
+    (Problem.repeated_name("a"), "`a` is listed twice"),
+    (Problem.unknown_measurement("a"), "`a` isn't one of the model's measurements"),
+    (Problem.unknown_grade("a"), "`a` isn't one of the model's grades"),
+    (Problem.bad_threshold("a"), "`a` isn't a number that fits a 32-bit float"),
+    (Problem.too_deep, "a tree may be at most 5 splits deep"),
+    (Problem.text_after_end, "there's more text after `end`"),
+    (Problem.repeated_range("a"), "`a` already has a trusted range"),
+    (Problem.backward_range("a"), "the trusted range of `a` starts above where it ends"),
+    (Problem.repeated_stand_in("a"), "`a` already has a stand-in"),
+    (Problem.hidden_space("a", '\u{a0}'), "the name `a` has a hidden space in it, U+00A0"),
+  )
+
+  error = ModelError { line: 7, problem }
+  expect "{error}" == "line 7: {wording}"
 }
 
 const one_split = """
@@ -78,7 +103,7 @@ test "a comment after the grades adds none" {
 
 test "a grade that's commented out is retired" {
   text = one_split.replace("cull fancy", "cull fancy # juice").replace("vote fancy", "vote juice")
-  expect Model.load(text) fails ModelError { line: 8, problem: :unknown_grade("juice") }
+  expect refusal(text) == "line 8: `juice` isn't one of the model's grades"
 }
 
 test "every line may end with a comment" {
@@ -106,34 +131,20 @@ test "#1 is a grade, even beside a comment" {
 }
 
 test "what's before a comment has to be a good line by itself" {
-  expect Model.load(one_split.replace("grades", "grades #")) fails ModelError {
-    line: 3,
-    problem: :expected("`grades` and at least one name"),
-  }
-
-  expect Model.load(one_split.replace("vote fancy", "vote # fancy")) fails ModelError {
-    line: 8,
-    problem: :expected("`vote GRADE` or `if MEASUREMENT <= NUMBER [or missing]`"),
-  }
+  expect refusal(one_split.replace("grades", "grades #"))
+    == "line 3: expected `grades` and at least one name"
+  expect refusal(one_split.replace("vote fancy", "vote # fancy"))
+    == "line 8: expected `vote GRADE` or `if MEASUREMENT <= NUMBER [or missing]`"
 }
 
 test "an `end` inside a comment doesn't end a model" {
   text = one_split.replace("\nend", " # end")
-  expect Model.load(text) fails ModelError { line: 8, problem: :cut_short }
+  expect refusal(text) == "line 8: the model stops before its `end`"
 }
 
 test "a stray line break is refused inside a comment at the end of a line" {
   text = one_split.replace("vote fancy", "vote fancy # one more\rtree\rvote cull")
-  expect Model.load(text) fails ModelError {
-    line: 8,
-    problem: :expected("a line that ends with LF or CR LF"),
-  }
-}
-
-// Returns the message for a model that's refused.
-fn refusal(text: Str) -> Text {
-  _ = Model.load(text) catch e { return "{e}" }
-  "accepted"
+  expect refusal(text) == "line 8: expected a line that ends with LF or CR LF"
 }
 
 test "a no-break space doesn't turn a note into grades" {
@@ -343,14 +354,15 @@ test "one apple's missing measurement doesn't touch its neighbors" {
 
 test "a batch is refused at its first apple with the wrong number of measurements" {
   apples: List<List<F32>> = [[180.0, 0.0], [180.0], [180.0, 0.0, 0.0]]
-  model = Model.load(small)
-  _ = model.grade_batch(apples) catch e {
-    expect e == BadApple { index: 1, count: WrongCount { needed: 2, given: 1 } }
-    expect "{e}" == "at index 1 of the batch, the apple has 1 measurement, and the model needs 2"
-    return
+  expect Model.load(small).grade_batch(apples) fails BadApple {
+    index: 1,
+    count: WrongCount { needed: 2, given: 1 },
   }
+}
 
-  panic("the batch was graded")
+test "a bad apple's error gives its position and both counts" {
+  bad = BadApple { index: 1, count: WrongCount { needed: 2, given: 1 } }
+  expect "{bad}" == "at index 1 of the batch, the apple has 1 measurement, and the model needs 2"
 }
 
 const trusting = """
@@ -383,35 +395,28 @@ const trusting = """
   end
   """
 
-fn with_line_5(line: Str) -> Text { trusting.replace("trust blemish 0 2000", line) }
-
 test "a program can read a model's ranges" {
   grams = Range { low: 40.0, high: 600.0 }
   expect Model.load(trusting).ranges == [grams, Range { low: 0.0, high: 2000.0 }, none]
-  expect Model.load(with_line_5("trust blemish 7 7 # one size")).ranges
-    == [grams, Range { low: 7.0, high: 7.0 }, none]
+  one_size = trusting.replace("trust blemish 0 2000", "trust blemish 7 7 # one size")
+  expect Model.load(one_size).ranges == [grams, Range { low: 7.0, high: 7.0 }, none]
 }
 
 test "a bad `trust` line is refused with its line" {
   (line, problem) = each(
-    ("trust color 0 1", Problem.unknown_measurement("color")),
-    ("trust weight 50 500", Problem.repeated_range("weight")),
-    ("trust blemish 9 8", Problem.backward_range("blemish")),
-    ("trust blemish 0 1e39", Problem.bad_threshold("1e39")),
-    ("trust blemish 0 # 2000", Problem.expected("`trust MEASUREMENT LOW HIGH`")),
+    ("trust color 0 1", "`color` isn't one of the model's measurements"),
+    ("trust weight 50 500", "`weight` already has a trusted range"),
+    ("trust blemish 9 8", "the trusted range of `blemish` starts above where it ends"),
+    ("trust blemish 0 1e39", "`1e39` isn't a number that fits a 32-bit float"),
+    ("trust blemish 0 # 2000", "expected `trust MEASUREMENT LOW HIGH`"),
   )
 
-  _ = Model.load(with_line_5(line)) catch e {
-    expect e == ModelError { line: 5, problem }
-    return
-  }
-
-  panic("the model loaded")
+  expect refusal(trusting.replace("trust blemish 0 2000", line)) == "line 5: {problem}"
 }
 
 test "a `trust` line after the first tree is refused" {
   text = trusting.replace("vote fancy\ntree", "vote fancy\ntrust brix 5 25\ntree")
-  expect Model.load(text) fails ModelError { line: 11, problem: :expected("`tree` or `end`") }
+  expect refusal(text) == "line 11: expected `tree` or `end`"
 }
 
 test "grading and leaves ignore the ranges" {
@@ -456,7 +461,7 @@ test "a reading that's missing or outside its range opens both branches" {
 }
 
 test "without a range, only a missing reading is lost" {
-  expect Model.load(with_line_5("")).assess([180.0, -1.0, 13.0])
+  expect Model.load(trusting.replace("trust blemish 0 2000", "")).assess([180.0, -1.0, 13.0])
     == assessed([], [0, 0, 3], [0, 0, 3], fancy, fancy)
 }
 
@@ -643,34 +648,27 @@ const assuming = """
   end
   """
 
-fn with_line_6(line: Str) -> Text { assuming.replace("assume weight 170", line) }
-
 test "a program can read a model's stand-ins" {
-  text = each(assuming, with_line_6("assume weight 1.7e2 # the median"))
+  text = each(assuming, assuming.replace("assume weight 170", "assume weight 1.7e2 # the median"))
   expect Model.load(text).stand_ins == [170.0, 2.0, none]
 }
 
 test "a bad `assume` line is refused with its line" {
   (line, problem) = each(
-    ("assume color 1", Problem.unknown_measurement("color")),
-    ("assume russet 2", Problem.repeated_stand_in("russet")),
-    ("assume weight 1e39", Problem.bad_threshold("1e39")),
-    ("assume weight missing", Problem.bad_threshold("missing")),
-    ("assume weight 170 180", Problem.expected("`assume MEASUREMENT NUMBER`")),
-    ("assume weight # 170", Problem.expected("`assume MEASUREMENT NUMBER`")),
+    ("assume color 1", "`color` isn't one of the model's measurements"),
+    ("assume russet 2", "`russet` already has a stand-in"),
+    ("assume weight 1e39", "`1e39` isn't a number that fits a 32-bit float"),
+    ("assume weight missing", "`missing` isn't a number that fits a 32-bit float"),
+    ("assume weight 170 180", "expected `assume MEASUREMENT NUMBER`"),
+    ("assume weight # 170", "expected `assume MEASUREMENT NUMBER`"),
   )
 
-  _ = Model.load(with_line_6(line)) catch e {
-    expect e == ModelError { line: 6, problem }
-    return
-  }
-
-  panic("the model loaded")
+  expect refusal(assuming.replace("assume weight 170", line)) == "line 6: {problem}"
 }
 
 test "an `assume` line after the first tree is refused" {
   text = assuming.replace("vote fancy\ntree", "vote fancy\nassume brix 13\ntree")
-  expect Model.load(text) fails ModelError { line: 12, problem: :expected("`tree` or `end`") }
+  expect refusal(text) == "line 12: expected `tree` or `end`"
 }
 
 // Returns an apple's grade, votes and leaves.
@@ -688,7 +686,8 @@ test "a missing reading goes the way of its stand-in, and not down every `else`"
 
 test "a stand-in outranks `or missing`" {
   expect answers(assuming, [missing, 20.0, 13.0]) == (fancy, [0, 1, 2], [1, 1, 1])
-  expect answers(with_line_6(""), [missing, 20.0, 13.0]) == (juice, [0, 2, 1], [0, 1, 1])
+  without = assuming.replace("assume weight 170", "")
+  expect answers(without, [missing, 20.0, 13.0]) == (juice, [0, 2, 1], [0, 1, 1])
 }
 
 test "a reading that's there is never replaced, however odd" {
@@ -700,13 +699,13 @@ test "a reading that's there is never replaced, however odd" {
 test "a missing reading with no stand-in takes its `else`, and a stand-in on a threshold goes left" {
   apple = [missing, missing, missing]
   expect answers(assuming, apple) == (fancy, [0, 0, 3], [1, 0, 1])
-  expect answers(with_line_6("assume weight 170\nassume brix 11"), apple)
-    == (fancy, [0, 1, 2], [1, 0, 0])
+  with_brix = assuming.replace("assume weight 170", "assume weight 170\nassume brix 11")
+  expect answers(with_brix, apple) == (fancy, [0, 1, 2], [1, 0, 0])
 }
 
 test "a stand-in is used even if it's outside its trusted range" {
-  expect answers(with_line_6("assume weight 700"), [missing, 20.0, 13.0])
-    == (fancy, [0, 1, 2], [1, 1, 1])
+  text = assuming.replace("assume weight 170", "assume weight 700")
+  expect answers(text, [missing, 20.0, 13.0]) == (fancy, [0, 1, 2], [1, 1, 1])
 }
 
 test "a batch uses the stand-ins, as its apples do alone" {

@@ -1,3 +1,5 @@
+import ./applegrade { refusal }
+
 const header = "apple-model 1\nmeasurements weight color\ngrades cull fancy\n"
 
 const sample = """
@@ -19,12 +21,6 @@ const sample = """
     vote fancy
   end
   """
-
-// Returns the message for a model that's refused.
-fn refusal(text: Str) -> Text {
-  _ = read_forest(text) catch e { return "{e}" }
-  "accepted"
-}
 
 // The tree starts on line 5.
 fn with_tree(body: Str) -> Text { "{header}tree\n{body}\nend\n" }
@@ -69,7 +65,7 @@ test "a spare CR or form feed beside a line ending hides nothing, and is allowed
 }
 
 test "a model that's cut off anywhere is refused" {
-  for size in 0..sample.size { expect read_forest(sample[..size]) fails ModelError { .. } }
+  for size in 0..sample.size { expect refusal(sample[..size]) != "accepted" }
 }
 
 test "a model that has lost or repeated a line is refused" {
@@ -77,8 +73,8 @@ test "a model that has lost or repeated a line is refused" {
   for at in 0..lines.size {
     before = lines[..at].join("\n")
     after = lines[at + 1..].join("\n")
-    expect read_forest("{before}\n{after}") fails ModelError { .. }
-    expect read_forest("{before}\n{lines[at]}\n{lines[at]}\n{after}") fails ModelError { .. }
+    expect refusal("{before}\n{after}") != "accepted"
+    expect refusal("{before}\n{lines[at]}\n{lines[at]}\n{after}") != "accepted"
   }
 }
 
@@ -150,7 +146,8 @@ test "a # in a longer word is part of that word, unless it starts a line" {
     trees: [:vote(1)],
   }
 
-  expect read_forest(with_tree("vote cull {word}")) fails ModelError { line: 5, .. }
+  expect refusal(with_tree("vote cull {word}"))
+    == "line 5: expected `vote GRADE` or `if MEASUREMENT <= NUMBER [or missing]`"
 }
 
 test "a name is refused for a hidden space, and not for a character beside one" {
@@ -185,7 +182,8 @@ test "a hidden space outside a list of names is part of a word, like any other c
     == "line 2: expected `measurements` and at least one name"
   expect refusal(with_tree("vote cull\u{a0}"))
     == "line 5: `cull\u{a0}` isn't one of the model's grades"
-  expect read_forest(with_tree("vote cull #\u{a0}note")) fails ModelError { line: 5, .. }
+  expect refusal(with_tree("vote cull #\u{a0}note"))
+    == "line 5: expected `vote GRADE` or `if MEASUREMENT <= NUMBER [or missing]`"
 }
 
 test "a tree may be five splits deep on either side, and no deeper" {
@@ -257,7 +255,7 @@ test "a `trust` or `assume` line is refused anywhere but between the grades and 
 test "a model with ranges or stand-ins that's cut off anywhere is refused" {
   second = each("trust color 0 1", "assume color 0.5")
   text = with_settings("trust weight 40 600\n{second}").trim()
-  for size in 0..text.size { expect read_forest(text[..size]) fails ModelError { .. } }
+  for size in 0..text.size { expect refusal(text[..size]) != "accepted" }
 }
 
 test "stand-ins and ranges may be mixed in any order, and a measurement may have both" {
