@@ -31,6 +31,52 @@ pub fn refusal(text: Str) -> Text {
   "accepted"
 }
 
+// Returns all that's read from a model's text, which a Model keeps private.
+pub fn as_read(text: Str) -> Forest fails ModelError { reader.read_forest(text) }
+
+// Line 5 is its split, and lines 6 and 8 are its votes.
+pub const one_split = """
+  apple-model 1
+  measurements weight blemish
+  grades cull fancy
+  tree
+  if weight <= 120
+  vote cull
+  else
+  vote fancy
+  end
+  """
+
+// The first three lines of a model.
+pub const header = "apple-model 1\nmeasurements weight color\ngrades cull fancy\n"
+
+// This has comments, blank lines and indentation, for tests to damage.
+pub const annotated = """
+  # Two trees.
+  apple-model 1
+  measurements weight color
+  grades cull fancy
+
+  tree
+    if weight <= 120.5 or missing
+      vote cull
+    else
+      # Color is the share of the skin that's red.
+      if color <= 4e-1
+        vote cull
+      else
+        vote fancy
+  tree
+    vote fancy
+  end
+  """
+
+// The tree starts on line 5.
+pub fn with_tree(body: Str) -> Text { "{header}tree\n{body}\nend\n" }
+
+// The first of these lines is line 4.
+pub fn with_settings(lines: Str) -> Text { "{header}{lines}\ntree\nvote cull\nend\n" }
+
 fn above(value: F32) -> F32 { value.nextafter(F32.infinity()) }
 
 // This has up to four blocks of trees, from stubs to full ones, and four pages of measurements.
@@ -74,132 +120,6 @@ test "each problem has its own wording" {
 
   error = ModelError { line: 7, problem }
   expect "{error}" == "line 7: {wording}"
-}
-
-const one_split = """
-  apple-model 1
-  measurements weight blemish
-  grades cull fancy
-  tree
-  if weight <= 120
-  vote cull
-  else
-  vote fancy
-  end
-  """
-
-test "a comment after the measurements adds none" {
-  model = Model.load(one_split.replace("blemish", "blemish # grams"))
-  expect model.measurements == ["weight", "blemish"]
-  expect model.grade([180.0, 5.0]) == Verdict { grade: 1, votes: [0, 1] }
-  expect model.grade([180.0, 5.0, 0.0, 0.0]) fails WrongCount { needed: 2, given: 4 }
-}
-
-test "a comment after the grades adds none" {
-  model = Model.load(one_split.replace("cull fancy", "cull fancy # worst first"))
-  expect model.grades == ["cull", "fancy"]
-  expect model.grade([180.0, 5.0]).votes == [0, 1]
-}
-
-test "a grade that's commented out is retired" {
-  text = one_split.replace("cull fancy", "cull fancy # juice").replace("vote fancy", "vote juice")
-  expect refusal(text) == "line 8: `juice` isn't one of the model's grades"
-}
-
-test "every line may end with a comment" {
-  ending = each(" # note\n", "\t#\r\n")
-  model = Model.load(one_split.replace("\n", ending) + ending)
-  expect model.grades == ["cull", "fancy"]
-  expect model.grade([120.0, 5.0]) == Verdict { grade: 0, votes: [1, 0] }
-  expect model.leaves([120.0, 5.0]) == [0]
-  expect model.grade([121.0, 5.0]) == Verdict { grade: 1, votes: [0, 1] }
-  expect model.leaves([121.0, 5.0]) == [1]
-}
-
-test "`or missing` counts before a comment, and not inside one" {
-  inside = Model.load(one_split.replace("120", "120 # or missing"))
-  before = Model.load(one_split.replace("120", "120 or missing # no reading"))
-  expect inside.grade([missing, 5.0]).grade == 1
-  expect before.grade([missing, 5.0]).grade == 0
-}
-
-test "#1 is a grade, even beside a comment" {
-  text = one_split.replace("cull fancy", "cull #1 # best last")
-  model = Model.load(text.replace("vote fancy", "vote #1 # sound"))
-  expect model.grades == ["cull", "#1"]
-  expect model.grade([180.0, 5.0]) == Verdict { grade: 1, votes: [0, 1] }
-}
-
-test "what's before a comment has to be a good line by itself" {
-  expect refusal(one_split.replace("grades", "grades #"))
-    == "line 3: expected `grades` and at least one name"
-  expect refusal(one_split.replace("vote fancy", "vote # fancy"))
-    == "line 8: expected `vote GRADE` or `if MEASUREMENT <= NUMBER [or missing]`"
-}
-
-test "an `end` inside a comment doesn't end a model" {
-  text = one_split.replace("\nend", " # end")
-  expect refusal(text) == "line 8: the model stops before its `end`"
-}
-
-test "a stray line break is refused inside a comment at the end of a line" {
-  text = one_split.replace("vote fancy", "vote fancy # one more\rtree\rvote cull")
-  expect refusal(text) == "line 8: expected a line that ends with LF or CR LF"
-}
-
-test "a no-break space doesn't turn a note into grades" {
-  text = one_split.replace("cull fancy", "cull fancy #\u{a0}not juice")
-  expect refusal(text.replace("vote cull", "vote juice"))
-    == "line 3: the name `#\u{a0}not` has a hidden space in it, U+00A0"
-}
-
-test "a hidden space doesn't add a measurement, or join two" {
-  (space, code) = each(
-    ("\u{a0}", "00A0"),
-    ("\u{1680}", "1680"),
-    ("\u{2000}", "2000"),
-    ("\u{2001}", "2001"),
-    ("\u{2002}", "2002"),
-    ("\u{2003}", "2003"),
-    ("\u{2004}", "2004"),
-    ("\u{2005}", "2005"),
-    ("\u{2006}", "2006"),
-    ("\u{2007}", "2007"),
-    ("\u{2008}", "2008"),
-    ("\u{2009}", "2009"),
-    ("\u{200a}", "200A"),
-    ("\u{200b}", "200B"),
-    ("\u{202f}", "202F"),
-    ("\u{205f}", "205F"),
-    ("\u{2060}", "2060"),
-    ("\u{3000}", "3000"),
-    ("\u{feff}", "FEFF"),
-  )
-
-  (names, bad) = each(
-    ("weight blemish #~grams", "#~grams"),
-    ("weight blemish~# grams", "blemish~#"),
-    ("weight~blemish", "weight~blemish"),
-  )
-
-  expect refusal(one_split.replace("weight blemish", names).replace("~", space))
-    == "line 2: the name `{bad.replace("~", space)}` has a hidden space in it, U+{code}"
-}
-
-test "a comment may have a hidden space, and a model may start with a byte order mark" {
-  text = each(
-    one_split.replace("cull fancy", "cull fancy # worst\u{a0}first"),
-    one_split.replace("tree", "#\u{a0}note\ntree"),
-    "\u{feff}{one_split}",
-  )
-
-  expect Model.load(text).grade([180.0, 5.0]) == Verdict { grade: 1, votes: [0, 1] }
-}
-
-test "a name may be in any alphabet" {
-  model = Model.load(one_split.replace("cull fancy", "cull fancy première 特級"))
-  expect model.grades == ["cull", "fancy", "première", "特級"]
-  expect model.grade([180.0, 5.0]).votes == [0, 1, 0, 0]
 }
 
 test "a measurement on a threshold goes left, and the next float goes right" {

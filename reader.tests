@@ -1,34 +1,9 @@
-import ./applegrade { refusal }
-
-const header = "apple-model 1\nmeasurements weight color\ngrades cull fancy\n"
-
-const sample = """
-  # Two trees.
-  apple-model 1
-  measurements weight color
-  grades cull fancy
-
-  tree
-    if weight <= 120.5 or missing
-      vote cull
-    else
-      # Color is the share of the skin that's red.
-      if color <= 4e-1
-        vote cull
-      else
-        vote fancy
-  tree
-    vote fancy
-  end
-  """
-
-// The tree starts on line 5.
-fn with_tree(body: Str) -> Text { "{header}tree\n{body}\nend\n" }
+import ./applegrade { header, refusal, annotated, with_settings, with_tree }
 
 test "a model is read as it's written" {
   weight = Question { measurement: 0, threshold: 120.5, missing_goes_left: true }
   color = Question { measurement: 1, threshold: 0.4, missing_goes_left: false }
-  expect read_forest(sample) == Forest {
+  expect read_forest(annotated) == Forest {
     measurements: ["weight", "color"],
     grades: ["cull", "fancy"],
     ranges: [none, none],
@@ -37,39 +12,12 @@ test "a model is read as it's written" {
   }
 }
 
-test "line endings, tabs and a byte order mark make no difference" {
-  text = "\u{feff}" + sample.replace("\n", "\r\n").replace(" ", "\t") + "\r\n\r\n# The end."
-  expect read_forest(text) == read_forest(sample)
-}
-
-test "a comment that ends with a lone CR doesn't hide the trees after it" {
-  expect refusal(with_tree("vote fancy\n# Two more.\rtree\rvote cull\rtree\rvote cull"))
-    == "line 6: expected a line that ends with LF or CR LF"
-}
-
-test "no kind of line break, on any run of lines, turns a model into another one" {
-  ending = each("\r", "\u{b}", "\u{c}", "\u{85}", "\u{2028}", "\u{2029}")
-  lines = sample.replace("tree\n", "# A tree.\ntree\n").replace("\n\n", "\n").lines()
-  for first in 0..lines.size {
-    for end in first + 2..=lines.size {
-      before = lines[..first].map(line => "{line}\n").join("")
-      text = "{before}{lines[first..end].join(ending)}\n{lines[end..].join("\n")}"
-      expect refusal(text) == "line {first + 1}: expected a line that ends with LF or CR LF"
-    }
-  }
-}
-
-test "a spare CR or form feed beside a line ending hides nothing, and is allowed" {
-  ending = each("\r\r\n", "\n\r", "\n\u{c}\n")
-  expect read_forest(sample.replace("\n", ending) + "\r") == read_forest(sample)
-}
-
 test "a model that's cut off anywhere is refused" {
-  for size in 0..sample.size { expect refusal(sample[..size]) != "accepted" }
+  for size in 0..annotated.size { expect refusal(annotated[..size]) != "accepted" }
 }
 
 test "a model that has lost or repeated a line is refused" {
-  lines = sample.lines().filter(line => not line.is_blank() and not line.contains("#"))
+  lines = annotated.lines().filter(line => not line.is_blank() and not line.contains("#"))
   for at in 0..lines.size {
     before = lines[..at].join("\n")
     after = lines[at + 1..].join("\n")
@@ -80,110 +28,11 @@ test "a model that has lost or repeated a line is refused" {
 
 test "a damaged line is reported by its number, which counts blank lines and comments" {
   ending = each("\n", "\r\n")
-  for at in 0..sample.lines().size {
-    var lines = sample.lines()
+  for at in 0..annotated.lines().size {
+    var lines = annotated.lines()
     lines[at] = "bruised"
     expect refusal(lines.join(ending)).starts_with("line {at + 1}: expected `")
   }
-}
-
-// A note is made of words that would mean something outside one.
-const note_words: [Str; 9] = ["#", "#1", "or", "missing", "end", "tree", "cull", "weight", "größe"]
-
-type NoteWord = Int where 0 <= it < note_words.size
-data Note { line: u8, has_tabs: Bool, words: List<NoteWord> }
-type Damage = intact | lost_line(u8) | lost_last_word(u8) | extra_word(u8) | cut_off(u8)
-
-fn damaged_sample(damage: Damage) -> Text {
-  var lines: List<Text> = sample.lines().map(line => "{line}")
-  count = lines.size
-  match damage {
-    :intact => {}
-    :lost_line(at) => _ = lines.remove(at % count)
-    :lost_last_word(at) => lines[at % count] = sample.lines()[at % count].cut_last(' ').0
-    :extra_word(at) => lines[at % count].add(" #grams")
-    :cut_off(size) => return sample.first_bytes(size)
-  }
-
-  lines.join("\n")
-}
-
-test "notes at the ends of lines never change a model, or how it's refused" (
-  damage: Damage,
-  notes: List<Note>,
-) {
-  var bare = damaged_sample(damage)
-  var lines: List<Text> = bare.split('\n').map(line => "{line}")
-  for note in notes {
-    gap = if note.has_tabs { "\t" } else { " " }
-    edit line = lines[note.line % lines.size]
-    line.add("{gap}#")
-    for word in note.words { line.add("{gap}{note_words[word]}") }
-  }
-
-  // A note after the last line ending starts a new line, which counts as a blank one does.
-  noted = lines.join("\n")
-  if bare.ends_with("\n") and not noted.ends_with("\n") { bare.add("\n") }
-
-  expect refusal(noted) == refusal(bare)
-  if refusal(bare) == "accepted" { expect read_forest(noted) == read_forest(bare) }
-}
-
-test "a model that's cut short is reported at its last line, even if that's only a comment" {
-  expect refusal("{header}tree # note\n") == "line 4: the model stops before its `end`"
-  expect refusal("{header}tree\n #") == "line 5: the model stops before its `end`"
-}
-
-test "a # in a longer word is part of that word, unless it starts a line" {
-  word = each("#grams", "##", "no#", "no#1")
-  text = with_tree("#{word} is ignored\nvote {word}")
-  forest = read_forest(text.replace("color", "color {word}").replace("cull", "cull {word}"))
-  expect forest == Forest {
-    measurements: ["weight", "color", word],
-    grades: ["cull", word, "fancy"],
-    ranges: [none, none, none],
-    stand_ins: [none, none, none],
-    trees: [:vote(1)],
-  }
-
-  expect refusal(with_tree("vote cull {word}"))
-    == "line 5: expected `vote GRADE` or `if MEASUREMENT <= NUMBER [or missing]`"
-}
-
-test "a name is refused for a hidden space, and not for a character beside one" {
-  first = each(0x80, 0x1600, 0x2000, 0x2f80, 0xfe80, 0x1_fe80)
-  var refused = List<Int>()
-  for code in first - 1..first + 0x100 {
-    c = Char.of(u32(code)) else panic("these are all characters")
-    answer = refusal(with_tree("vote cull").replace("fancy", "a{c}b"))
-    if answer.contains("hidden space") { refused.push(code) }
-    expect answer == "accepted" or refused.has(code) or code is 0x85 | 0x2028 | 0x2029
-  }
-
-  expect refused == match first {
-    0x80 => [0xa0]
-    0x1600 => [0x1680]
-    0x2000 => List.filled_by(12, at => 0x2000 + at) + [0x202f, 0x205f, 0x2060]
-    0x2f80 => [0x3000]
-    0xfe80 => [0xfeff]
-    else => []
-  }
-}
-
-test "a list of names is reported for its first fault, wherever a hidden space is in the name" {
-  name = each("\u{3000}", "\u{3000}b", "b\u{3000}", "é\u{3000}b\u{a0}")
-  expect refusal("apple-model 1\n\nmeasurements a {name} a")
-    == "line 3: the name `{name}` has a hidden space in it, U+3000"
-  expect refusal("apple-model 1\n\nmeasurements a a {name}") == "line 3: `a` is listed twice"
-}
-
-test "a hidden space outside a list of names is part of a word, like any other character" {
-  expect refusal("apple-model 1\nmeasurements\u{a0}a b")
-    == "line 2: expected `measurements` and at least one name"
-  expect refusal(with_tree("vote cull\u{a0}"))
-    == "line 5: `cull\u{a0}` isn't one of the model's grades"
-  expect refusal(with_tree("vote cull #\u{a0}note"))
-    == "line 5: expected `vote GRADE` or `if MEASUREMENT <= NUMBER [or missing]`"
 }
 
 test "a tree may be five splits deep on either side, and no deeper" {
@@ -208,9 +57,6 @@ test "a split has only two forms" {
   expect refusal(with_tree(line))
     == "line 5: expected `vote GRADE` or `if MEASUREMENT <= NUMBER [or missing]`"
 }
-
-// The first of these lines is line 4.
-fn with_settings(lines: Str) -> Text { "{header}{lines}\ntree\nvote cull\nend\n" }
 
 test "ranges may come in any order, among comments and blank lines" {
   lines = each(
@@ -244,8 +90,8 @@ test "a `trust` line has only one form" {
 
 test "a `trust` or `assume` line is refused anywhere but between the grades and the first tree" {
   line = each("trust color 0 1", "assume color 1")
-  for at in 0..=sample.lines().size {
-    var lines = sample.lines()
+  for at in 0..=annotated.lines().size {
+    var lines = annotated.lines()
     lines.insert(at, line)
     answer = refusal(lines.join("\n"))
     expect if at is 4 | 5 { answer == "accepted" } else { answer.starts_with("line {at + 1}: ") }
