@@ -2,7 +2,7 @@ import random
 import ./testing/plain
 import ./testing/samples { Shape }
 
-const small = """
+pub const small = """
   apple-model 1
   measurements weight blemish
   grades cull juice fancy
@@ -33,6 +33,8 @@ pub fn refusal(text: Str) -> Text {
 
 // Returns all that's read from a model's text, which a Model keeps private.
 pub fn as_read(text: Str) -> Forest fails ModelError { reader.read_forest(text) }
+
+pub type Question = trees.Question
 
 // Line 5 is its split, and lines 6 and 8 are its votes.
 pub const one_split = """
@@ -88,38 +90,6 @@ fn any_shape(edit rng: random.Rng) -> Shape {
     fork_chance: [0.5, 0.8, 1.0][rng.below(3)],
     tenths: [0, 0, 40, 5000][rng.below(4)],
   }
-}
-
-test "a model says what it needs and what it gives" {
-  model = Model.load(small)
-  expect model.measurements == ["weight", "blemish"]
-  expect model.grades == ["cull", "juice", "fancy"]
-  expect model.tree_count == 3
-}
-
-test "a bad model is refused with its line" {
-  expect refusal(small.replace("vote cull", "vote pie"))
-    == "line 16: `pie` isn't one of the model's grades"
-}
-
-test "each problem has its own wording" {
-  (problem, wording) = each(
-    (Problem.expected("`else`"), "expected `else`"),
-    (Problem.cut_short, "the model stops before its `end`"),
-    (Problem.repeated_name("a"), "`a` is listed twice"),
-    (Problem.unknown_measurement("a"), "`a` isn't one of the model's measurements"),
-    (Problem.unknown_grade("a"), "`a` isn't one of the model's grades"),
-    (Problem.bad_threshold("a"), "`a` isn't a number that fits a 32-bit float"),
-    (Problem.too_deep, "a tree may be at most 5 splits deep"),
-    (Problem.text_after_end, "there's more text after `end`"),
-    (Problem.repeated_range("a"), "`a` already has a trusted range"),
-    (Problem.backward_range("a"), "the trusted range of `a` starts above where it ends"),
-    (Problem.repeated_stand_in("a"), "`a` already has a stand-in"),
-    (Problem.hidden_space("a", '\u{a0}'), "the name `a` has a hidden space in it, U+00A0"),
-  )
-
-  error = ModelError { line: 7, problem }
-  expect "{error}" == "line 7: {wording}"
 }
 
 test "a measurement on a threshold goes left, and the next float goes right" {
@@ -285,7 +255,7 @@ test "a bad apple's error gives its position and both counts" {
   expect "{bad}" == "at index 1 of the batch, the apple has 1 measurement, and the model needs 2"
 }
 
-const trusting = """
+pub const trusting = """
   apple-model 1
   measurements weight blemish brix
   grades cull juice fancy
@@ -314,30 +284,6 @@ const trusting = """
       vote cull
   end
   """
-
-test "a program can read a model's ranges" {
-  grams = Range { low: 40.0, high: 600.0 }
-  expect Model.load(trusting).ranges == [grams, Range { low: 0.0, high: 2000.0 }, none]
-  one_size = trusting.replace("trust blemish 0 2000", "trust blemish 7 7 # one size")
-  expect Model.load(one_size).ranges == [grams, Range { low: 7.0, high: 7.0 }, none]
-}
-
-test "a bad `trust` line is refused with its line" {
-  (line, problem) = each(
-    ("trust color 0 1", "`color` isn't one of the model's measurements"),
-    ("trust weight 50 500", "`weight` already has a trusted range"),
-    ("trust blemish 9 8", "the trusted range of `blemish` starts above where it ends"),
-    ("trust blemish 0 1e39", "`1e39` isn't a number that fits a 32-bit float"),
-    ("trust blemish 0 # 2000", "expected `trust MEASUREMENT LOW HIGH`"),
-  )
-
-  expect refusal(trusting.replace("trust blemish 0 2000", line)) == "line 5: {problem}"
-}
-
-test "a `trust` line after the first tree is refused" {
-  text = trusting.replace("vote fancy\ntree", "vote fancy\ntrust brix 5 25\ntree")
-  expect refusal(text) == "line 11: expected `tree` or `end`"
-}
 
 test "grading and leaves ignore the ranges" {
   model = Model.load(trusting)
@@ -537,7 +483,7 @@ test "a batch isn't assessed if an apple has the wrong number of measurements" {
   }
 }
 
-const assuming = """
+pub const assuming = """
   apple-model 1
   measurements weight russet brix
   grades cull juice fancy
@@ -567,29 +513,6 @@ const assuming = """
       vote cull
   end
   """
-
-test "a program can read a model's stand-ins" {
-  text = each(assuming, assuming.replace("assume weight 170", "assume weight 1.7e2 # the median"))
-  expect Model.load(text).stand_ins == [170.0, 2.0, none]
-}
-
-test "a bad `assume` line is refused with its line" {
-  (line, problem) = each(
-    ("assume color 1", "`color` isn't one of the model's measurements"),
-    ("assume russet 2", "`russet` already has a stand-in"),
-    ("assume weight 1e39", "`1e39` isn't a number that fits a 32-bit float"),
-    ("assume weight missing", "`missing` isn't a number that fits a 32-bit float"),
-    ("assume weight 170 180", "expected `assume MEASUREMENT NUMBER`"),
-    ("assume weight # 170", "expected `assume MEASUREMENT NUMBER`"),
-  )
-
-  expect refusal(assuming.replace("assume weight 170", line)) == "line 6: {problem}"
-}
-
-test "an `assume` line after the first tree is refused" {
-  text = assuming.replace("vote fancy\ntree", "vote fancy\nassume brix 13\ntree")
-  expect refusal(text) == "line 12: expected `tree` or `end`"
-}
 
 // Returns an apple's grade, votes and leaves.
 fn answers(text: Str, apple: [F32]) -> (Size, List<Int>, List<Int>) {
