@@ -79,10 +79,10 @@ pub fn with_tree(body: Str) -> Text { "{header}tree\n{body}\nend\n" }
 // The first of these lines is line 4.
 pub fn with_settings(lines: Str) -> Text { "{header}{lines}\ntree\nvote cull\nend\n" }
 
-fn above(value: F32) -> F32 { value.nextafter(F32.infinity()) }
+pub fn above(value: F32) -> F32 { value.nextafter(F32.infinity()) }
 
 // This has up to four blocks of trees, from stubs to full ones, and four pages of measurements.
-fn any_shape(edit rng: random.Rng) -> Shape {
+pub fn any_shape(edit rng: random.Rng) -> Shape {
   Shape {
     trees: 1 + rng.below(50),
     measurements: 1 + rng.below(26),
@@ -92,117 +92,16 @@ fn any_shape(edit rng: random.Rng) -> Shape {
   }
 }
 
-test "a measurement on a threshold goes left, and the next float goes right" {
-  model = Model.load(small)
-  expect model.leaves([120.1, 40.0]) == [0, 1, 0]
-  expect model.leaves([above(120.1), above(40.0)]) == [1, 2, 0]
-  expect model.leaves([120.1, -0.0]) == [0, 0, 0]
-  expect model.leaves([120.1, above(0.0)]) == [0, 1, 0]
-}
-
-test "a missing measurement goes left only where the split says so" {
-  model = Model.load(small)
-  expect model.leaves([missing, 0.0]) == [0, 0, 0]
-  expect model.leaves([200.0, missing]) == [1, 2, 0]
-  expect model.leaves([F32.from_bits(0xffc0_0001), F32.from_bits(0x7f80_0001)]) == [0, 2, 0]
-}
-
-test "an infinity is compared like any other number" {
-  model = Model.load(small)
-  expect model.leaves([F32.infinity(), -F32.infinity()]) == [1, 0, 0]
-}
-
 // Leaf n of this tree is for a weight above n - 1, up to n, and votes for grade n.
-fn ruler(first: Int, end: Int) -> Text {
+pub fn ruler(first: Int, end: Int) -> Text {
   if end - first == 1 { return "vote g{first}\n" }
   middle = (first + end) / 2
   "if weight <= {middle - 1}\n{ruler(first, middle)}else\n{ruler(middle, end)}"
 }
 
-fn load_rulers(forest: Str) -> Model {
+pub fn load_rulers(forest: Str) -> Model fails ModelError {
   grades = List.filled_by(32, leaf => "g{leaf}").join(" ")
   Model.load("apple-model 1\nmeasurements weight\ngrades {grades}\n{forest}end")
-}
-
-test "each leaf of a full tree is reached, in every lane and on both sides of a block's end" {
-  count = each(1, 15, 16, 17, 32, 33)
-  forest = "tree\n{ruler(0, 32)}".repeat(count)
-  model = load_rulers(forest)
-  for leaf in 0..32 {
-    expect model.leaves([F32(leaf)]) == List.filled(count, leaf)
-    expect model.leaves([above(F32(leaf - 1))]) == List.filled(count, leaf)
-  }
-}
-
-test "each tree selects the leaf that a plain walk reaches" (seed: u64) {
-  var rng = random.new(seed)
-  shape = any_shape(edit rng)
-  forest = samples.forest(edit rng, shape)
-  model = Model.load(forest.model_text())
-  for apple in samples.apples(edit rng, shape, 20) {
-    expect model.leaves(apple) == forest.leaves(apple)
-  }
-}
-
-test "the grade is the one that most trees vote for" {
-  model = Model.load(small)
-  expect model.grade([180.0, 0.0]) == Verdict { grade: 2, votes: [0, 1, 2] }
-  expect model.grade([100.0, 90.0]) == Verdict { grade: 1, votes: [1, 2, 0] }
-}
-
-test "a tie goes to the worse grade" {
-  expect Model.load(small).grade([180.0, 90.0]) == Verdict { grade: 0, votes: [1, 1, 1] }
-}
-
-test "an apple with no measurements at all follows the branches for missing ones" {
-  expect Model.load(small).grade([missing, missing]) == Verdict { grade: 1, votes: [1, 2, 0] }
-}
-
-test "a tally counts past what a byte holds" {
-  forest = "tree\nvote good\n".repeat(300)
-  model = Model.load("apple-model 1\nmeasurements weight\ngrades bad good\n{forest}end")
-  expect model.grade([1.0]) == Verdict { grade: 1, votes: [0, 300] }
-}
-
-test "each tree votes once, for the grade that a plain walk reaches" (seed: u64) {
-  var rng = random.new(seed)
-  shape = any_shape(edit rng)
-  forest = samples.forest(edit rng, shape)
-  model = Model.load(forest.model_text())
-  for apple in samples.apples(edit rng, shape, 20) {
-    votes = forest.votes(apple)
-    expect model.grade(apple) == Verdict { grade: plain.grade_for(votes), votes }
-    expect model.grade(apple).votes.sum() == shape.trees
-  }
-}
-
-test "a model that needs several sections, ladders or ballots votes as a plain walk does" {
-  shape = each(
-    Shape { trees: 600, measurements: 2, grades: 5, fork_chance: 1.0 },
-    Shape { trees: 100, measurements: 1, grades: 9, fork_chance: 1.0, tenths: 5000 },
-    Shape { trees: 60, measurements: 40, grades: 3000, fork_chance: 0.9, tenths: 40 },
-  )
-
-  var rng = random.new(1)
-  forest = samples.forest(edit rng, shape)
-  model = Model.load(forest.model_text())
-  for apple in samples.apples(edit rng, shape, 20) {
-    expect model.grade(apple).votes == forest.votes(apple)
-  }
-}
-
-test "a vote comes from the very leaf that's reached, wherever the tree's mask lies" {
-  // The eight small trees push the others along their lanes, until they straddle two rows.
-  offset = each(1, 2, 31)
-  forest = "tree\n{ruler(0, offset)}".repeat(8) + "tree\n{ruler(0, 32)}".repeat(24)
-  model = load_rulers(forest)
-  for leaf in 0..32 {
-    var votes = List.filled(32, 0)
-    votes[min(leaf, offset - 1)] += 8
-    votes[leaf] += 24
-    expect model.grade([F32(leaf)]).votes == votes
-    expect model.grade([above(F32(leaf - 1))]).votes == votes
-  }
 }
 
 test "an apple with the wrong number of measurements is refused" {
@@ -292,16 +191,17 @@ test "grading and leaves ignore the ranges" {
   expect apples.map(apple => model.leaves(apple)) == [[1, 0, 1], [1, 0, 1], [1, 2, 2]]
 }
 
-const cull = 0
-const juice = 1
-const fancy = 2
+// The grades of `small`, `trusting` and `assuming`.
+pub const cull = 0
+pub const juice = 1
+pub const fancy = 2
 
 const weight = 0
 const blemish = 1
 const brix = 2
 
 // The arguments are in the order of an assessment's fields.
-fn assessed(
+pub fn assessed(
   lost: [Size],
   sure: [Int],
   possible: [Int],
@@ -390,7 +290,7 @@ test "an apple with the wrong number of measurements isn't assessed" {
 }
 
 // Half of these have so few trees that ties are common.
-fn close_shape(edit rng: random.Rng) -> Shape {
+pub fn close_shape(edit rng: random.Rng) -> Shape {
   shape = any_shape(edit rng)
   if rng.chance(0.5) { Shape { ..shape, trees: 1 + rng.below(5) } } else { shape }
 }
@@ -514,43 +414,6 @@ pub const assuming = """
   end
   """
 
-// Returns an apple's grade, votes and leaves.
-fn answers(text: Str, apple: [F32]) -> (Size, List<Int>, List<Int>) {
-  model = Model.load(text)
-  Verdict { grade, votes } = model.grade(apple)
-  (grade, votes, model.leaves(apple))
-}
-
-test "a missing reading goes the way of its stand-in, and not down every `else`" {
-  apple = [180.0, each(missing, F32.from_bits(0xffc0_0001)), 13.0]
-  expect answers(assuming, apple) == (fancy, [0, 0, 3], [1, 0, 1])
-  expect answers(assuming.replace("assume russet 2\n", ""), apple) == (cull, [2, 0, 1], [1, 2, 2])
-}
-
-test "a stand-in outranks `or missing`" {
-  expect answers(assuming, [missing, 20.0, 13.0]) == (fancy, [0, 1, 2], [1, 1, 1])
-  without = assuming.replace("assume weight 170", "")
-  expect answers(without, [missing, 20.0, 13.0]) == (juice, [0, 2, 1], [0, 1, 1])
-}
-
-test "a reading that's there is never replaced, however odd" {
-  model = Model.load(assuming)
-  expect model.grade([0.0, 30.0, 13.0]) == Verdict { grade: cull, votes: [2, 1, 0] }
-  expect model.grade([180.0, F32.infinity(), 13.0]) == Verdict { grade: cull, votes: [2, 0, 1] }
-}
-
-test "a missing reading with no stand-in takes its `else`, and a stand-in on a threshold goes left" {
-  apple = [missing, missing, missing]
-  expect answers(assuming, apple) == (fancy, [0, 0, 3], [1, 0, 1])
-  with_brix = assuming.replace("assume weight 170", "assume weight 170\nassume brix 11")
-  expect answers(with_brix, apple) == (fancy, [0, 1, 2], [1, 0, 0])
-}
-
-test "a stand-in is used even if it's outside its trusted range" {
-  text = assuming.replace("assume weight 170", "assume weight 700")
-  expect answers(text, [missing, 20.0, 13.0]) == (fancy, [0, 1, 2], [1, 1, 1])
-}
-
 test "a batch uses the stand-ins, as its apples do alone" {
   model = Model.load(assuming)
   apples: List<List<F32>> = [
@@ -564,42 +427,4 @@ test "a batch uses the stand-ins, as its apples do alone" {
   verdicts = model.grade_batch(apples)
   expect verdicts.map(verdict => verdict.grade) == [fancy, fancy, cull, cull, fancy]
   expect verdicts == apples.map(apple => model.grade(apple))
-}
-
-test "an apple is graded as though it had really read the stand-ins" (seed: u64) {
-  var rng = random.new(seed)
-  shape = any_shape(edit rng)
-  bare = samples.trusting_forest(edit rng, shape)
-  forest = samples.with_stand_ins(edit rng, shape, bare)
-  (model, without) = (Model.load(forest.model_text()), Model.load(bare.model_text()))
-  for apple in samples.apples_with_losses(edit rng, shape, 10) {
-    expect model.leaves(apple) == forest.leaves(apple)
-    expect model.grade(apple).votes == forest.votes(apple)
-
-    filled = forest.fill(apple)
-    expect model.grade(apple) == model.grade(filled) == without.grade(filled)
-    expect model.leaves(apple) == model.leaves(filled) == without.leaves(filled)
-  }
-}
-
-test "a missing reading is lost, even if it has a stand-in" {
-  // Its stand-in makes this apple fancy, but with a russet reading of 30 it would be cull.
-  russet = 1
-  expect Model.load(assuming).assess([180.0, missing, 13.0])
-    == assessed([russet], [0, 0, 1], [2, 1, 3], cull, fancy, [russet])
-}
-
-test "stand-ins never change an assessment, and their grade is from its worst to its best" (
-  seed: u64,
-) {
-  var rng = random.new(seed)
-  shape = close_shape(edit rng)
-  bare = samples.trusting_forest(edit rng, shape)
-  model = Model.load(samples.with_stand_ins(edit rng, shape, bare).model_text())
-  without = Model.load(bare.model_text())
-  for apple in samples.apples_with_losses(edit rng, shape, 6) {
-    assessment = model.assess(apple)
-    expect assessment == without.assess(apple)
-    expect assessment.worst <= model.grade(apple).grade <= assessment.best
-  }
 }
