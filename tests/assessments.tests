@@ -1,7 +1,7 @@
 // An assessment says what an apple's lost readings could change, and what to measure again.
 import applegrade {
   Assessment, Model, Range, Verdict, above, assessed, close_shape, cull, fancy, juice, load_rulers,
-  missing, ruler, trusting,
+  missing, one_split, ruler, trusting,
 }
 import random
 import ../testing/plain
@@ -24,6 +24,13 @@ test "a reading that's missing or outside its range opens both branches" {
   assessment = Model.load(trusting).assess([180.0, reading, 13.0])
   expect assessment == assessed([blemish], [0, 0, 1], [2, 1, 3], cull, fancy, [blemish])
   expect not assessment.is_settled()
+}
+
+test "a range of just 0 trusts -0, and not the next float" {
+  model = Model.load(one_split.replace("tree", "trust weight 0 0\ntree"))
+  expect model.assess([-0.0, -F32.infinity()]) == assessed([], [1, 0], [1, 0], 0, 0)
+  expect model.assess([above(0.0), -F32.infinity()])
+    == assessed([weight], [0, 0], [1, 1], 0, 1, [weight])
 }
 
 test "without a range, only a missing reading is lost" {

@@ -21,6 +21,13 @@ test "a stray line break is refused inside a comment at the end of a line" {
   expect refusal(text) == "line 8: expected a line that ends with LF or CR LF"
 }
 
+test "a stray line break is reported ahead of an earlier problem" {
+  text = one_split.replace("weight blemish", "weight weight")
+  expect refusal(text) == "line 2: `weight` is listed twice"
+  expect refusal(text.replace("vote cull", "vote cull # a\rb"))
+    == "line 6: expected a line that ends with LF or CR LF"
+}
+
 test "no kind of line break, on any run of lines, turns a model into another one" {
   ending = each("\r", "\u{b}", "\u{c}", "\u{85}", "\u{2028}", "\u{2029}")
   lines = annotated.replace("tree\n", "# A tree.\ntree\n").replace("\n\n", "\n").lines()

@@ -7,6 +7,30 @@ test "a name may be in any alphabet" {
   expect model.grade([180.0, 5.0]).votes == [0, 1, 0, 0]
 }
 
+test "a keyword can be a name, and one name can be both a measurement and a grade" {
+  model = Model.load("""
+    apple-model 1
+    measurements if end
+    grades end tree
+    tree
+    if end <= 120
+    vote end
+    else
+    vote tree
+    end
+    """)
+  expect model.measurements == ["if", "end"] and model.grades == ["end", "tree"]
+  expect model.grade([500.0, 120.0]) == Verdict { grade: 0, votes: [1, 0] }
+  expect model.grade([0.0, 121.0]) == Verdict { grade: 1, votes: [0, 1] }
+}
+
+test "names are case-sensitive" {
+  text = one_split.replace("fancy", "Cull")
+  expect Model.load(text).grade([180.0, 5.0]).votes == [0, 1]
+  expect refusal(text.replace("vote Cull", "vote CULL"))
+    == "line 8: `CULL` isn't one of the model's grades"
+}
+
 test "a no-break space doesn't turn a note into grades" {
   text = one_split.replace("cull fancy", "cull fancy #\u{a0}not juice")
   expect refusal(text.replace("vote cull", "vote juice"))

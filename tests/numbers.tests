@@ -1,5 +1,17 @@
 // Thresholds, bounds and stand-ins are all rounded to the nearest F32, and have to be finite.
-import applegrade { Range, as_read, refusal, with_settings, with_tree }
+import applegrade { Model, Range, as_read, one_split, refusal, with_settings, with_tree }
+
+test "a threshold may have a sign, a bare point, a leading zero or an exponent" {
+  model = Model.load(one_split.replace("120", each("+120", "120.", "0120", "1.2E2", ".12e+3")))
+  expect model.grades[model.grade([120.0, 5.0]).grade] == "cull"
+  expect model.grades[model.grade([121.0, 5.0]).grade] == "fancy"
+}
+
+test "a threshold can't have a separator, another base, a unit or half an exponent" {
+  word = each("1_20", "0x78", "120g", "1e")
+  expect refusal(one_split.replace("120", word))
+    == "line 5: `{word}` isn't a number that fits a 32-bit float"
+}
 
 test "a threshold has to be a finite number" {
   number = each("nan", "inf", "-inf", "1e39", "1,5", "heavy")

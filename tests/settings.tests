@@ -1,6 +1,8 @@
 // `trust` and `assume` lines give a measurement its range and its stand-in. What those then do is
 // tested in assessments.tests and stand_ins.tests.
-import applegrade { Model, Range, annotated, as_read, assuming, refusal, trusting, with_settings }
+import applegrade {
+  Model, Range, annotated, as_read, assuming, one_split, refusal, trusting, with_settings,
+}
 
 test "a program can read a model's ranges" {
   grams = Range { low: 40.0, high: 600.0 }
@@ -34,6 +36,16 @@ test "a bad `trust` line is refused with its line" {
   )
 
   expect refusal(trusting.replace("trust blemish 0 2000", line)) == "line 5: {problem}"
+}
+
+test "a `trust` line with several faults is reported for the first" {
+  (lines, message) = each(
+    ("trust color x y", "line 4: `color` isn't one of the model's measurements"),
+    ("trust weight x y", "line 4: `x` isn't a number that fits a 32-bit float"),
+    ("trust weight 40 600\ntrust weight x y", "line 5: `weight` already has a trusted range"),
+  )
+
+  expect refusal(one_split.replace("tree", "{lines}\ntree")) == message
 }
 
 test "a `trust` line after the first tree is refused" {

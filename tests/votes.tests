@@ -1,5 +1,7 @@
 // Every tree votes once, and the most votes decide the grade.
-import applegrade { Model, Verdict, above, any_shape, load_rulers, missing, ruler, small }
+import applegrade {
+  Model, Verdict, above, any_shape, assessed, load_rulers, missing, one_split, ruler, small,
+}
 import random
 import ../testing/plain
 import ../testing/samples { Shape }
@@ -16,6 +18,16 @@ test "a tie goes to the worse grade" {
 
 test "an apple with no measurements at all follows the branches for missing ones" {
   expect Model.load(small).grade([missing, missing]) == Verdict { grade: 1, votes: [1, 2, 0] }
+}
+
+test "a model may have one grade, which every apple gets" {
+  model = Model.load(one_split.replace("cull fancy", "cull").replace("vote fancy", "vote cull"))
+  apple = [missing, missing]
+  expect model.grades == ["cull"]
+  expect model.grade(apple) == Verdict { grade: 0, votes: [1] }
+  expect model.leaves(apple) == [1]
+  expect model.assess(apple) == assessed([0, 1], [1], [1], 0, 0)
+  expect model.assess(apple).is_settled()
 }
 
 test "a tally counts past what a byte holds" {

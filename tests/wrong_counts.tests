@@ -1,5 +1,5 @@
 // An apple with too few or too many measurements is refused, and so is its whole batch.
-import applegrade { BadApple, Model, WrongCount, missing, small, trusting }
+import applegrade { BadApple, Model, WrongCount, missing, one_split, small, trusting }
 
 test "an apple with the wrong number of measurements is refused" {
   model = Model.load(small)
@@ -27,6 +27,22 @@ test "a batch isn't assessed if an apple has the wrong number of measurements" {
   expect Model.load(trusting).assess_batch([[180.0, 5.0, 13.0], [180.0, 5.0], []]) fails BadApple {
     index: 1,
     count: WrongCount { needed: 3, given: 2 },
+  }
+}
+
+test "a batch that's large enough to share among cores is refused at its first bad apple" {
+  var apples = List<List<F32>>.filled(50_000, [180.0, 5.0])
+  apples[30_000] = [180.0]
+  apples[49_999] = [180.0, 5.0, 7.0]
+  model = Model.load(one_split)
+  expect model.grade_batch(apples) fails BadApple {
+    index: 30_000,
+    count: WrongCount { needed: 2, given: 1 },
+  }
+
+  expect model.assess_batch(apples) fails BadApple {
+    index: 30_000,
+    count: WrongCount { needed: 2, given: 1 },
   }
 }
 
