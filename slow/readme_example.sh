@@ -8,8 +8,7 @@ cd "$(dirname "$0")/.."
 # A careful sorter has to prove the examples' indexes.
 for example in 1 2 3; do
   for first_line in "" "must only panic explicitly"; do
-    printed=$({ echo "$first_line"; testing/readme_block.sh stet $example; } | testing/as_user.sh)
-    echo "$printed"
-    test "$printed" = "$(testing/readme_block.sh text $example)"
+    { echo "$first_line"; testing/readme_block.sh stet $example; } \
+      | testing/as_user.sh "$(testing/readme_block.sh text $example)"
   done
 done

@@ -3,8 +3,11 @@
 # prover takes less for granted there, so a proof that passes here can still fail for them. This
 # user relies on every call.
 set -e
+cd "$(dirname "$0")/.."
 
-testing/as_user.sh <<'STET'
+testing/as_user.sh "[0, 1] [0, 1]
+[0] [1]
+[0, 1] [0, 1]" <<'STET'
 import orchard/applegrade { Assessment, Model, Verdict }
 
 fn load(text: Str) -> Model {

@@ -1,17 +1,21 @@
 #!/bin/sh
-# Releases the program on standard input as a user would, from a project of its own that has added
-# this package, and then runs it. Only what the program prints goes to standard output.
+# Usage: as_user.sh EXPECTED < PROGRAM
+#
+# Releases a program as a user would, from a project of its own that has added this package. It then
+# runs the program, and fails unless that prints just what's expected.
 set -e
 package=$(cd "$(dirname "$0")/.." && pwd)
 work=$(mktemp -d)
 trap 'rm -r "$work"' EXIT
 
 cd "$work"
+printf '%s\n' "${1:?Say what the program should print.}" > expected
 cat > main.stet
-stet new sorter tool empty >&2
+stet new sorter tool empty
 cd sorter
-stet add "$package" orchard/applegrade >&2
+stet add "$package" orchard/applegrade
 rm -rf src/main.tests test
 mv ../main.stet src/main.stet
-stet release >&2
-out/main
+stet release
+out/main > ../printed
+diff ../expected ../printed
