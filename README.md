@@ -277,6 +277,6 @@ The lemmas are in proofs/. Some guards that the proofs rule out are still compil
 - That adding a comment to a line's text changes nothing else. The proofs start from the line's words, and ignore those from a lone `#` on.
 - That optimized builds give the same answers. test/full_size.sh grades and assesses 50,000 apples, with the processor's own vector instructions and on several cores.
 - That the sorter under "Lost readings" packs every apple after one round at most, and never above its real grade (test/readme_sorter.sh).
-- That the examples above release and print what's shown, with or without `must only panic explicitly` (slow/readme_example.sh), and that a user can prove their indexes, and claims that rest on each call and each law (the other scripts in slow/).
+- That the examples above release and print what's shown, with or without `must only panic explicitly` (slow/user_examples.sh), and that a user can prove their indexes, and claims that rest on each call and each law (the other scripts in slow/).
 
 The tests have a plain walk and a plain assessment of their own, in testing/plain.stet, which shares no code with the package or its claims. The two are compared on generated models, with measurements that are on a threshold, one float to either side, infinite or missing, and with stand-ins that are as close. That would also catch a slip that walk.stet, reach.stet or format.stet shared with the code.

@@ -1,11 +1,14 @@
 #!/bin/sh
 # People copy README.md's sorter for lost readings, so it's tested like the package's own code.
 set -e
+cd "$(dirname "$0")/.."
 mkdir -p tmp
 work=$(mktemp -d tmp/sorter.XXXXXX)
 trap 'rm -r "$work"' EXIT
 
-testing/readme_block.sh stet 3 | sed 's|^import orchard/|import |' > "$work/sorter.stet"
+testing/readme_examples.sh "$work"
+sorter=$(grep -l '^fn sort_apples(' "$work"/*.stet)
+sed 's|^import orchard/|import |' "$sorter" > "$work/sorter.stet"
 cat > "$work/sorter.tests" <<'STET'
 import system { FakeStdout }
 
