@@ -17,7 +17,7 @@ import ./overlays { Overlay }
 import ./reach
 import ./reader
 import ./sections { Section }
-import ./trees { Forest, Tree, is_sound }
+import ./trees { Forest, Tree }
 import ./votes { winner }
 import ./walk
 
@@ -73,11 +73,7 @@ pub type Model {
   overlays: List<Overlay>,
 } where grades.size > 0 and tree_count > 0 and ranges.size == stand_ins.size == measurements.size
   claim @measurements.size > 0 and @trees.size == @tree_count
-  claim every tree in @trees { is_sound(tree, max_depth, @measurements.size, @grades.size) }
-  claim every tree in @trees {
-    walk.measurements_needed(tree) <= @measurements.size
-      and walk.grades_needed(tree) <= @grades.size
-  }
+  claim trees.are_sound(@trees, @measurements.size, @grades.size)
   claim gaps.are_finite(@stand_ins)
   claim identical(@blocks.flat_map(block => block.trees), @routed_trees())
   claim identical(sections.trees_of(@sections), @routed_trees())
@@ -127,16 +123,6 @@ pub fn Model.load(text: Str) -> Model fails ModelError {
   }
 
   var forest = reader.read_forest(text)
-  prove every tree in forest.trees {
-    walk.leaf_count(tree) <= 32
-      and walk.depth(tree) <= max_depth
-      and walk.measurements_needed(tree) <= forest.measurements.size
-      and walk.grades_needed(tree) <= forest.grades.size
-  } by {
-    walk.sound_tree_has_enough(tree, max_depth, forest.measurements.size, forest.grades.size)
-    walk.sound_tree_is_shallow(tree, max_depth, forest.measurements.size, forest.grades.size)
-    walk.depth_limits_leaves(tree, max_depth, forest.measurements.size, forest.grades.size)
-  }
 
   // A stand-in is only a guess, so assessments use the trees as they're written.
   spec as_written = forest.trees
@@ -183,7 +169,7 @@ pub fn Model.grade(self, apple: [F32]) -> Verdict fails WrongCount {
 
   @check_count(apple)
   verdict = @verdict(apple)
-  proof walk.votes_add_up(verdict.votes, @trees, @filled(apple), @measurements.size)
+  proof walk.votes_add_up(verdict.votes, @trees, @filled(apple))
   verdict
 }
 

@@ -35,12 +35,12 @@ pub type Block {
   tree_count: Size,
 } where tree_count <= lanes
   claim @trees.size == @tree_count
-  claim every tree in @trees { walk.leaf_count(tree) <= 32 }
+  claim every tree in @trees { trees.leaf_count(tree) <= 32 }
   claim stand_for(@comparisons, @detours, @trees)
   claim every comparison in @comparisons {
-    walk.need_measurement(@trees, comparison.page * page_size)
+    trees.need_measurement(@trees, comparison.page * page_size)
   }
-  claim every detour in @detours { walk.need_measurement(@trees, detour.page * page_size) }
+  claim every detour in @detours { trees.need_measurement(@trees, detour.page * page_size) }
 
 // Up to one split from each tree, all on measurements of the same page. Where the measurement in a
 // lane's slot is above its threshold, the lane loses the leaves in `clears`. A lane with no split
@@ -58,7 +58,7 @@ type Detour { page: Size, slot: Slot, clears: Masks = [0; lanes] }
 
 // Puts the trees in blocks, in order.
 internal fn lay_out(forest: [Tree]) -> List<Block> {
-  proved require every tree in forest { walk.leaf_count(tree) <= 32 }
+  proved require every tree in forest { trees.depth(tree) <= trees.max_depth }
   claim identical(result.flat_map(block => block.trees), forest)
 
   var blocks = List<Block>(), first: Size = 0
@@ -73,7 +73,7 @@ internal fn lay_out(forest: [Tree]) -> List<Block> {
 
 fn Block.new(forest: [Tree]) -> Block {
   require forest.size <= lanes
-  proved require every tree in forest { walk.leaf_count(tree) <= 32 }
+  proved require every tree in forest { trees.leaf_count(tree) <= 32 }
   claim identical(result.trees, forest)
 
   var comparisons = Map<Size, List<Comparison>>(), detours = Map<Size, Detour>()
@@ -158,13 +158,13 @@ fn add_detour(edit detours: Map<Size, Detour>, lane: Lane, measurement: Size, cl
 type Outline { splits: List<(Question, u32)> = [], leaf_count: Size = 0 }
 
 fn Outline.add(edit self, tree: Tree) {
-  proved require @leaf_count + walk.leaf_count(tree) <= 32
-  claim @leaf_count == old @leaf_count + walk.leaf_count(tree)
+  proved require @leaf_count + trees.leaf_count(tree) <= 32
+  claim @leaf_count == old @leaf_count + trees.leaf_count(tree)
   claim @splits.size >= old @splits.size and every at, split in @splits {
     if at < old @splits.size {
       identical(split, (old @splits)[at])
     } else {
-      split.0.measurement < walk.measurements_needed(tree)
+      split.0.measurement < trees.measurements_needed(tree)
     }
   }
 
@@ -196,7 +196,7 @@ fn leaves_between(first: Size, end: Size) -> u32 {
 
 // Returns each tree's mask of the leaves that survive. Only the claims read `_apple`.
 inline fn Block.survivors(self, pages: [Page], has_missing: Bool, _apple: [F32]) -> Masks {
-  proved require every tree in @trees { walk.measurements_needed(tree) <= pages.size * page_size }
+  proved require every tree in @trees { trees.measurements_needed(tree) <= pages.size * page_size }
   proved require holds_apple(pages, _apple)
     and has_missing == _apple.any(value => walk.is_missing(value))
   claim every lane in 0..@tree_count {
@@ -245,7 +245,7 @@ inline fn Block.survivors(self, pages: [Page], has_missing: Bool, _apple: [F32])
 // Returns the leaf that each tree selects, counted from the left.
 internal simd fn leaves(blocks: [Block], apple: [F32]) -> List<Int> {
   proved require every block in blocks {
-    every tree in block.trees { walk.measurements_needed(tree) <= apple.size }
+    every tree in block.trees { trees.measurements_needed(tree) <= apple.size }
   }
 
   claim result == blocks.flat_map(block => block.trees).map(tree => walk.leaf(tree, apple))

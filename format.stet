@@ -1,6 +1,6 @@
 // The model format that README.md describes, as a relation between a text and a forest. Only claims
 // use it.
-import ./trees { Forest, Question, Range, Tree, is_sound }
+import ./trees { Forest, Question, Range, Tree }
 
 pub type Words = List<List<u8>>
 
@@ -177,6 +177,7 @@ pub spec fn asks(words: Words, question: Question, measurements: [Text]) -> Bool
     and question.measurement < measurements.size
     and words[..3] == ["if", measurements[question.measurement], "<="]
     and identical(number_in(words[3]), some(question.threshold))
+    and question.threshold.is_finite()
     and words[4..] == if question.missing_goes_left { ["or", "missing"] } else { [] }
 }
 
@@ -204,7 +205,6 @@ pub spec fn tree_line_count(tree: Tree) -> Int {
 
 // The forest has a tree, and none that's too deep, or names what doesn't exist.
 pub spec fn is_allowed(forest: Forest) -> Bool {
-  forest.trees.size > 0 and every tree in forest.trees {
-    is_sound(tree, trees.max_depth, forest.measurements.size, forest.grades.size)
-  }
+  forest.trees.size > 0
+    and trees.are_sound(forest.trees, forest.measurements.size, forest.grades.size)
 }

@@ -7,7 +7,7 @@ import ./walk
 
 // Has each split send a missing reading the way that its stand-in goes, if it has one.
 internal fn route(edit tree: Tree, stand_ins: [F32?]) {
-  proved require walk.measurements_needed(tree) <= stand_ins.size
+  proved require trees.measurements_needed(tree) <= stand_ins.size
   claim identical(tree, routed(old tree, stand_ins))
 
   :split(question, left, right) = edit tree else return
@@ -20,9 +20,10 @@ internal fn route(edit tree: Tree, stand_ins: [F32?]) {
 }
 
 pub spec fn routed(tree: Tree, stand_ins: [F32?]) -> Tree {
-  claim walk.leaf_count(result) == walk.leaf_count(tree)
-  claim walk.measurements_needed(result) == walk.measurements_needed(tree)
-  claim walk.grades_needed(result) == walk.grades_needed(tree)
+  claim trees.leaf_count(result) == trees.leaf_count(tree)
+  claim trees.depth(result) == trees.depth(tree)
+  claim trees.measurements_needed(result) == trees.measurements_needed(tree)
+  claim trees.grades_needed(result) == trees.grades_needed(tree)
 
   :split(question, left, right) = tree else return tree
   missing_goes_left = if stand_ins.get(question.measurement) is some(some(stand_in)) {

@@ -5,7 +5,6 @@
 part proofs/heaps
 
 import ./trees { Question, Tree }
-import ./walk
 
 pub const leaf_count = 1 << trees.max_depth
 pub const split_count = leaf_count - 1
@@ -25,9 +24,9 @@ pub type Heap {
   claim every j in 0..@grades.size {
     every i in 0..j { @grades[i] != @grades[j] }
   }
-  claim every grade in @grades { grade < walk.grades_needed(@tree) }
+  claim every grade in @grades { grade < trees.grades_needed(@tree) }
   claim every entry in @questions {
-    if entry is some(question) { question.measurement < walk.measurements_needed(@tree) }
+    if entry is some(question) { question.measurement < trees.measurements_needed(@tree) }
   }
 
 // The part of the tree that's at this node.
@@ -51,7 +50,7 @@ pub spec fn is_vote(vote: u32, grades: [Size], leaf: Tree) -> Bool {
 }
 
 internal fn Heap.new(tree: Tree) -> Heap {
-  proved require walk.depth(tree) <= trees.max_depth
+  proved require trees.depth(tree) <= trees.max_depth
   claim identical(result.tree, tree)
 
   prove every node in 0..node_count { is_within(tree, node) } by { branch_is_within(tree, node) }
@@ -79,7 +78,7 @@ internal fn Heap.new(tree: Tree) -> Heap {
   for leaf in 0..leaf_count {
     invariant grades.size <= leaf
       and votes.size == leaf_count
-      and every grade in grades { grade < walk.grades_needed(tree) }
+      and every grade in grades { grade < trees.grades_needed(tree) }
     invariant every j in 0..grades.size {
       every i in 0..j { grades[i] != grades[j] }
     }

@@ -56,12 +56,12 @@ pub spec fn Outline.votes_as(self, tree: Tree, apple: [F32]) -> Bool {
 // From these positions on, its splits and bits name no measurement or grade beyond the tree's.
 pub spec fn Outline.stays_within(self, tree: Tree, first_split: Int, first_bit: Int) -> Bool {
   (every at, split in @splits {
-    at < first_split or split.question.measurement < walk.measurements_needed(tree)
-  }) and every bit, grade in @grades { bit < first_bit or grade < walk.grades_needed(tree) }
+    at < first_split or split.question.measurement < trees.measurements_needed(tree)
+  }) and every bit, grade in @grades { bit < first_bit or grade < trees.grades_needed(tree) }
 }
 
 internal fn Outline.new(tree: Tree) -> Outline {
-  proved require walk.leaf_count(tree) <= 32
+  proved require trees.leaf_count(tree) <= 32
   claim result.stays_within(tree, 0, 0) and result.splits.size < 32
   claim result.is_bounded() and result.grades.size > 0
   claim every apple: List<F32> { result.votes_as(tree, apple) }
@@ -78,7 +78,7 @@ fn Outline.add(edit self, branch: Tree, inherited: Size?) -> u32 {
 
   proved require @is_bounded() and start + most_bits(branch, inherited) <= 32
   claim @grades.size <= start + most_bits(branch, inherited)
-  claim @splits.size < old @splits.size + walk.leaf_count(branch)
+  claim @splits.size < old @splits.size + trees.leaf_count(branch)
   claim @is_bounded() and @extends(old self) and is_range(result, start, @grades.size)
   claim every apple: List<F32> { @decides(start, branch, inherited, apple) }
   claim @stays_within(branch, old @splits.size, start)
@@ -122,7 +122,7 @@ fn Outline.add(edit self, branch: Tree, inherited: Size?) -> u32 {
 // is Fitch's parsimony algorithm.
 fn cheapest_grades(branch: Tree) -> List<Size> {
   claim result == cheapest(branch)
-  claim result.size > 0 and every grade in result { grade < walk.grades_needed(branch) }
+  claim result.size > 0 and every grade in result { grade < trees.grades_needed(branch) }
 
   match branch {
     :vote(grade) => [grade]

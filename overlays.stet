@@ -39,12 +39,6 @@ pub spec fn trees_of(overlays: [Overlay]) -> List<Tree> {
   overlays.flat_map(overlay => overlay.trees())
 }
 
-pub spec fn Overlay.can_count(self, measurements: Int, grades: Int) -> Bool {
-  every tree in @trees() {
-    walk.measurements_needed(tree) <= measurements and walk.grades_needed(tree) <= grades
-  }
-}
-
 // `sure` and `possible` count trees for each grade. For each measurement, `doubts` counts the trees
 // that can reach a split on it, from which more than one grade can be reached.
 pub data Counts { sure: List<Int>, possible: List<Int>, doubts: List<Int> }
@@ -59,7 +53,7 @@ pub spec fn Counts.are_for(self, forest: [Tree], readings: [F32]) -> Bool {
 
 // Puts the trees in overlays, in order.
 internal fn lay_out(forest: [Tree]) -> List<Overlay> {
-  proved require every tree in forest { walk.depth(tree) <= trees.max_depth }
+  proved require every tree in forest { trees.depth(tree) <= trees.max_depth }
   claim identical(trees_of(result), forest)
 
   var overlays = List<Overlay>(), first: Size = 0
@@ -107,7 +101,10 @@ fn page_of(measurement: Size?) -> Size? { (try measurement) / page_size }
 
 // Counts what the trees can reach, for an apple whose lost readings are NaNs.
 internal simd fn count(overlays: [Overlay], grade_count: Size, readings: [F32]) -> Counts {
-  proved require every overlay in overlays { overlay.can_count(readings.size, grade_count) }
+  proved require every overlay in overlays {
+    trees.are_sound(overlay.trees(), readings.size, grade_count)
+  }
+
   proved require trees_of(overlays).size <= 1 << 56
   claim result.sure.size == result.possible.size == grade_count
     and result.doubts.size == readings.size
@@ -149,7 +146,7 @@ internal simd fn count(overlays: [Overlay], grade_count: Size, readings: [F32]) 
 // the claims read `_readings`.
 inline fn Overlay.fetch(self, pages: [Page], edit values: [Values; split_count], _readings: [F32]) {
   proved require @pages.stays_below(pages.size) and hold(pages, _readings)
-  proved require every tree in @trees() { walk.measurements_needed(tree) <= _readings.size }
+  proved require every tree in @trees() { trees.measurements_needed(tree) <= _readings.size }
   claim every k, heap in @heaps {
     every node in 0..split_count { is_value(heap, node, values[node][k], _readings) }
   }

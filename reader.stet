@@ -53,9 +53,7 @@ pub fn read_forest(text: Str) -> Forest fails ModelError {
   }
 
   claim if succeeds {
-    every tree in result.trees {
-      is_sound(tree, trees.max_depth, result.measurements.size, result.grades.size)
-    }
+    trees.are_sound(result.trees, result.measurements.size, result.grades.size)
   }
 
   // It has all of the text, as it's written. So a model that's cut short is never half loaded.

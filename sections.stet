@@ -37,12 +37,6 @@ pub type Section {
 
 pub spec fn Section.trees(self) -> List<Tree> { @placed.map(placed => placed.tree) }
 
-pub spec fn Section.can_grade(self, measurements: Int, grades: Int) -> Bool {
-  every tree in @trees() {
-    walk.measurements_needed(tree) <= measurements and walk.grades_needed(tree) <= grades
-  }
-}
-
 pub spec fn trees_of(sections: [Section]) -> List<Tree> {
   sections.flat_map(section => section.trees())
 }
@@ -56,7 +50,7 @@ type Ballot {
 
 // Fills one section after another, by putting each tree in the lane that has the most room.
 internal fn lay_out(forest: [Tree], grade_count: Size) -> List<Section> {
-  proved require forest.size > 0 and every tree in forest { walk.leaf_count(tree) <= 32 }
+  proved require forest.size > 0 and every tree in forest { trees.depth(tree) <= trees.max_depth }
   claim identical(trees_of(result), forest)
 
   // Each ballot is checked against every row, so many grades are quicker in smaller sections.
@@ -168,7 +162,10 @@ fn Ballot.new(grades: [Size], voters: Map<Size, Rows>, row_count: Size) -> Ballo
 
 // Returns how many trees vote for each grade.
 internal simd fn tally(sections: [Section], grade_count: Size, apple: [F32]) -> List<Int> {
-  proved require every section in sections { section.can_grade(apple.size, grade_count) }
+  proved require every section in sections {
+    trees.are_sound(section.trees(), apple.size, grade_count)
+  }
+
   proved require trees_of(sections).size <= 1 << 56
   claim result.size == grade_count
   claim every grade, count in result { count == walk.votes_for(trees_of(sections), apple, grade) }
@@ -187,7 +184,7 @@ internal simd fn tally(sections: [Section], grade_count: Size, apple: [F32]) -> 
 
 // Adds the votes of this section's trees to a tally.
 inline fn Section.add_votes(self, apple: [F32], edit votes: [Int]) {
-  proved require @can_grade(apple.size, votes.size)
+  proved require trees.are_sound(@trees(), apple.size, votes.size)
     and every count in votes { 0 <= count <= 1 << 56 }
   claim every grade, count in votes {
     count == (old votes)[grade] + walk.votes_for(@trees(), apple, grade)
@@ -224,7 +221,7 @@ inline fn Section.add_votes(self, apple: [F32], edit votes: [Int]) {
 
 // Returns one bit for each tree, which is the leftmost survivor in its mask.
 inline fn Section.selected(self, apple: [F32]) -> Rows {
-  proved require every tree in @trees() { walk.measurements_needed(tree) <= apple.size }
+  proved require every tree in @trees() { trees.measurements_needed(tree) <= apple.size }
   claim are_selected(result, @sieve.row_count, @placed, apple)
 
   var masks = @sieve.ruled_out(apple)

@@ -24,16 +24,52 @@ pub type Tree = vote(Size) | split(Question, Tree, Tree)
 pub data Question { measurement: Size, threshold: F32, missing_goes_left: Bool }
   where threshold.is_finite()
 
-// Says that no path has more than `levels` splits, that every threshold is finite, and that the
-// tree names only measurements and grades that exist.
+// The trees fit a model that has this many measurements and grades.
+pub spec fn are_sound(forest: [Tree], measurements: Int, grades: Int) -> Bool {
+  every tree in forest { is_sound(tree, max_depth, measurements, grades) }
+}
+
+// No path has more than `levels` splits, and the tree names only measurements and grades that
+// exist.
 pub spec fn is_sound(tree: Tree, levels: Int, measurements: Int, grades: Int) -> Bool {
-  claim if result { levels >= 0 }
+  depth(tree) <= levels
+    and measurements_needed(tree) <= measurements
+    and grades_needed(tree) <= grades
+}
+
+// The most splits on any path.
+pub spec fn depth(tree: Tree) -> Int {
+  claim result >= 0
+  claim leaf_count(tree) <= 1 << result
+
+  :split(_, left, right) = tree else return 0
+  1 + max(depth(left), depth(right))
+}
+
+pub spec fn leaf_count(tree: Tree) -> Int {
+  claim result > 0
 
   match tree {
-    :vote(grade) => levels >= 0 and grade < grades
-    :split(question, left, right) => question.measurement < measurements
-      and question.threshold.is_finite()
-      and is_sound(left, levels - 1, measurements, grades)
-      and is_sound(right, levels - 1, measurements, grades)
+    :vote(_) => 1
+    :split(_, left, right) => leaf_count(left) + leaf_count(right)
   }
+}
+
+// How many measurements an apple needs, for every split to find its own.
+pub spec fn measurements_needed(tree: Tree) -> Int {
+  :split(question, left, right) = tree else return 0
+  max(question.measurement + 1, max(measurements_needed(left), measurements_needed(right)))
+}
+
+// How many grades a tally needs, for every leaf to find its own.
+pub spec fn grades_needed(tree: Tree) -> Int {
+  match tree {
+    :vote(grade) => grade + 1
+    :split(_, left, right) => max(grades_needed(left), grades_needed(right))
+  }
+}
+
+// One of the trees asks about this measurement, or a later one.
+pub spec fn need_measurement(forest: [Tree], measurement: Int) -> Bool {
+  any tree in forest { measurement < measurements_needed(tree) }
 }

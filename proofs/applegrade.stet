@@ -51,7 +51,7 @@ proof fn own_grade_is_running(model: Model, apple: [F32]) {
 
   filled = model.filled(apple)
   tally_is_between(model, apple, filled)
-  walk.votes_add_up(model.verdict(apple).votes, model.trees, filled, model.measurements.size)
+  walk.votes_add_up(model.verdict(apple).votes, model.trees, filled)
 }
 
 proof fn tally_is_sure(model: Model, apple: [F32]) {

@@ -391,7 +391,7 @@ proof fn grade_is_new(section: Section, b: Int, g: Int) {
 }
 
 proof fn grades_have_counts(section: Section, measurements: Int, grades: Int) {
-  require section.can_grade(measurements, grades)
+  require trees.are_sound(section.trees(), measurements, grades)
   claim section.last_grade < grades
   claim every ballot in section.ballots {
     every grade in ballot.grades { grade < grades }

@@ -11,12 +11,12 @@ spec fn is_cleared(splits: [(Question, u32)], apple: [F32], leaf: Int) -> Bool {
 // The same, for the splits of a tree whose leaves are counted from `first`.
 spec fn rules_out(tree: Tree, first: Int, apple: [F32], leaf: Int) -> Bool {
   // It keeps the walk's leaf, and rules out every leaf to the left of that.
-  claim if result { first <= leaf < first + walk.leaf_count(tree) - 1 }
+  claim if result { first <= leaf < first + trees.leaf_count(tree) - 1 }
   claim if leaf == first + walk.leaf(tree, apple) { not result }
   claim if first <= leaf < first + walk.leaf(tree, apple) { result }
 
   :split(question, left, right) = tree else return false
-  middle = first + walk.leaf_count(left)
+  middle = first + trees.leaf_count(left)
   rules_out(left, first, apple, leaf)
     or (not walk.goes_left(question, apple) and first <= leaf < middle)
     or rules_out(right, middle, apple, leaf)
@@ -238,8 +238,8 @@ spec fn are_needed(
   detours: Map<Size, Detour>,
   forest: [Tree],
 ) -> Bool {
-  (every page, _ in comparisons { walk.need_measurement(forest, page * page_size) })
-    and every measurement, _ in detours { walk.need_measurement(forest, measurement) }
+  (every page, _ in comparisons { trees.need_measurement(forest, page * page_size) })
+    and every measurement, _ in detours { trees.need_measurement(forest, measurement) }
 }
 
 spec fn count_on(comparisons: Map<Size, List<Comparison>>, page: Int) -> Int {

@@ -47,5 +47,5 @@ spec fn cheapest(branch: Tree) -> List<Size> {
 // A branch needs at most a bit for each leaf, and one fewer if it can share the one that it
 // inherits.
 spec fn most_bits(branch: Tree, inherited: Size?) -> Int {
-  walk.leaf_count(branch) - Int(inherited is some(grade) and cheapest(branch).has(grade))
+  trees.leaf_count(branch) - Int(inherited is some(grade) and cheapest(branch).has(grade))
 }

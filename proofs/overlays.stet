@@ -61,18 +61,18 @@ spec fn have_no_other_keys(
   grades: Legend,
 ) -> Bool {
   (every page, _ in pages.bits {
-    any heap in forest { page * page_size < walk.measurements_needed(heap.tree) }
+    any heap in forest { page * page_size < trees.measurements_needed(heap.tree) }
   })
     and (every measurement, _ in measurements.bits {
-      any heap in forest { measurement < walk.measurements_needed(heap.tree) }
+      any heap in forest { measurement < trees.measurements_needed(heap.tree) }
     })
     and every grade, _ in grades.bits {
-      any heap in forest { grade < walk.grades_needed(heap.tree) }
+      any heap in forest { grade < trees.grades_needed(heap.tree) }
     }
 }
 
 proof fn keys_have_counts(overlay: Overlay, measurements: Int, grades: Int) {
-  require overlay.can_count(measurements, grades)
+  require trees.are_sound(overlay.trees(), measurements, grades)
   claim overlay.pages.stays_below(measurements.ceil_div(page_size))
   claim overlay.measurements.stays_below(measurements) and overlay.grades.stays_below(grades)
 }
@@ -117,7 +117,7 @@ spec fn Overlay.has_fetched(
 // A page's nodes are those that ask about one of its readings, and their slots hold those.
 proof fn page_has_its_readings(overlay: Overlay, pages: [Page], number: Size, readings: [F32]) {
   require overlay.pages.bits.has(number), number < pages.size, hold(pages, readings)
-  require every tree in overlay.trees() { walk.measurements_needed(tree) <= readings.size }
+  require every tree in overlay.trees() { trees.measurements_needed(tree) <= readings.size }
   claim every k, heap in overlay.heaps {
     every node, entry in heap.questions {
       if entry is some(question) {
