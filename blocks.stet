@@ -8,16 +8,12 @@
 // - Each leaf to its left is cleared, by the split where their paths part, as the walk went right.
 part proofs/blocks
 
+import ./lanes { Lane, Masks, hold, in_pages, lanes }
 import ./trees { Question, Tree }
 import ./walk
 
-pub const lanes = 16
-
-type Lane = Int where 0 <= it < lanes
-type Masks = [u32; lanes]
-
-// An apple's measurements are held in pages of eight. One shuffle instruction can hand each lane
-// whichever of a page's measurements its tree asks about.
+// Each comparison reads just one page, so the quickest shuffle matters most, and AVX2's picks from
+// eight readings. With the overlays' 16, it would be about a fifth slower.
 const page_size = 8
 
 type Page = [F32; page_size]
@@ -83,16 +79,16 @@ fn Block.new(forest: [Tree]) -> Block {
     invariant have_splits(comparisons, detours, forest[..lane], [])
     invariant are_needed(comparisons, detours, forest)
 
-    var outline = Outline {}
-    outline.add(tree)
+    var flat = FlatTree {}
+    flat.append(tree)
 
     // A tree's first split on a page shares a comparison with the other trees' first splits on it,
     // and so on.
     var used = Map<Size, Int>()
-    for done, (question, clears) in outline.splits {
+    for done, (question, clears) in flat.splits {
       invariant are_by_page(comparisons) and are_by_measurement(detours)
       invariant are_free_from(comparisons, lane, SpecMap.of(used))
-      invariant have_splits(comparisons, detours, forest[..lane], outline.splits[..done])
+      invariant have_splits(comparisons, detours, forest[..lane], flat.splits[..done])
       invariant are_needed(comparisons, detours, forest)
       invariant every page, count in used { 0 <= count <= count_on(comparisons, page) }
 
@@ -154,10 +150,10 @@ fn add_detour(edit detours: Map<Size, Detour>, lane: Lane, measurement: Size, cl
   detours.get_or_insert(measurement, Detour { page, slot }).clears[lane] |= clears
 }
 
-// A tree without its branches: each split with the leaves of its left branch.
-type Outline { splits: List<(Question, u32)> = [], leaf_count: Size = 0 }
+// A tree's splits, each with the leaves of its left branch. Every leaf has a bit of its own.
+type FlatTree { splits: List<(Question, u32)> = [], leaf_count: Size = 0 }
 
-fn Outline.add(edit self, tree: Tree) {
+fn FlatTree.append(edit self, tree: Tree) {
   proved require @leaf_count + trees.leaf_count(tree) <= 32
   claim @leaf_count == old @leaf_count + trees.leaf_count(tree)
   claim @splits.size >= old @splits.size and every at, split in @splits {
@@ -170,8 +166,9 @@ fn Outline.add(edit self, tree: Tree) {
 
   claim every apple: List<F32> {
     every leaf in 0..32 {
-      is_cleared(@splits, apple, leaf)
-        == (is_cleared(old @splits, apple, leaf) or rules_out(tree, old @leaf_count, apple, leaf))
+      any_rules_out(@splits, apple, leaf)
+        == (any_rules_out(old @splits, apple, leaf)
+          or rules_out(tree, old @leaf_count, apple, leaf))
     }
   }
 
@@ -179,9 +176,9 @@ fn Outline.add(edit self, tree: Tree) {
     :vote(_) => @leaf_count += 1
     :split(question, left, right) => {
       first = @leaf_count
-      @add(left)
+      @append(left)
       @splits.push((question, leaves_between(first, @leaf_count)))
-      @add(right)
+      @append(right)
     }
   }
 }
@@ -197,8 +194,7 @@ fn leaves_between(first: Size, end: Size) -> u32 {
 // Returns each tree's mask of the leaves that survive. Only the claims read `_apple`.
 inline fn Block.survivors(self, pages: [Page], has_missing: Bool, _apple: [F32]) -> Masks {
   proved require every tree in @trees { trees.measurements_needed(tree) <= pages.size * page_size }
-  proved require holds_apple(pages, _apple)
-    and has_missing == _apple.any(value => walk.is_missing(value))
+  proved require hold(pages, _apple) and has_missing == _apple.any(value => walk.is_missing(value))
   claim every lane in 0..@tree_count {
     result[lane].trailing_zeros() == walk.leaf(@trees[lane], _apple)
   }
@@ -250,12 +246,7 @@ internal simd fn leaves(blocks: [Block], apple: [F32]) -> List<Int> {
 
   claim result == blocks.flat_map(block => block.trees).map(tree => walk.leaf(tree, apple))
 
-  var pages = List.filled(apple.size.ceil_div(page_size), [F32(0); page_size])
-  for measurement, value in apple {
-    (page, slot) = locate(measurement)
-    pages[page][slot] = value
-  }
-
+  pages = in_pages<page_size>(apple)
   has_missing = apple.any(value => value.is_nan())
   var selected = List<Int>()
   for block in blocks {

@@ -1,8 +1,5 @@
 // Says what the bits in each lane of a vector stand for, such as the grades of that lane's tree.
-
-pub const lanes = 16
-
-pub type Masks = [u32; lanes]
+import ./lanes { Masks, lanes }
 
 // Has the bits that stand for each key.
 pub type Legend { pub readonly bits: Map<Size, Masks> }

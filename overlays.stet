@@ -6,12 +6,14 @@
 part proofs/overlays
 
 import ./heaps { Heap, leaf_count, node_count, split_count }
-import ./legends { Legend, Masks, lanes }
+import ./lanes { Masks, hold, in_pages, lanes }
+import ./legends { Legend }
 import ./reach
 import ./trees { Tree }
 import ./walk
 
-// As in blocks.stet, one shuffle hands each lane whichever of a page's readings it asks about.
+// Each page takes a pass over all of an overlay's nodes, so few pages matter most, and AVX-512's
+// shuffle picks from 16 readings. With the blocks' eight, it would be about a third slower.
 const page_size = 16
 
 type Page = [F32; page_size]
@@ -110,14 +112,7 @@ internal simd fn count(overlays: [Overlay], grade_count: Size, readings: [F32]) 
     and result.doubts.size == readings.size
   claim result.are_for(trees_of(overlays), readings)
 
-  var pages = List.filled(readings.size.ceil_div(page_size), [F32(0); page_size])
-  for measurement, value in readings {
-    invariant pages.size == readings.size.ceil_div(page_size)
-      and hold(pages, readings[..measurement])
-
-    pages[measurement / page_size][measurement % page_size] = value
-  }
-
+  pages = in_pages<page_size>(readings)
   var counts = Counts {
     sure: List.filled(grade_count, 0),
     possible: List.filled(grade_count, 0),

@@ -2,7 +2,7 @@
 part of blocks
 
 // Some split sends the apple right, and has this leaf in its left branch.
-spec fn is_cleared(splits: [(Question, u32)], apple: [F32], leaf: Int) -> Bool {
+spec fn any_rules_out(splits: [(Question, u32)], apple: [F32], leaf: Int) -> Bool {
   any split in splits {
     not walk.goes_left(split.0, apple) and has_bit32(split.1, leaf)
   }
@@ -53,14 +53,6 @@ spec fn any_detour_in(detours: Map<Size, Detour>, apple: [F32], lane: Lane, leaf
   any _, detour in detours { detour.rules_out(apple, lane, leaf) }
 }
 
-spec fn holds_apple(pages: [Page], apple: [F32]) -> Bool {
-  every page in 0..pages.size {
-    every slot in 0..page_size {
-      identical(pages[page][slot], walk.reading(apple, page * page_size + slot))
-    }
-  }
-}
-
 // No split has this lane of the comparison at this position among its page's.
 spec fn is_free(comparisons: Map<Size, List<Comparison>>, page: Int, at: Int, lane: Lane) -> Bool {
   shared = SpecMap.of(comparisons).get(page) else return true
@@ -92,7 +84,7 @@ spec fn have_splits(
       every leaf in 0..32 {
         (any_page_compares(comparisons, apple, k, leaf) or any_detour_in(detours, apple, k, leaf))
           == ((k < forest.size and rules_out(forest[k], 0, apple, leaf))
-            or (k == forest.size and is_cleared(splits, apple, leaf)))
+            or (k == forest.size and any_rules_out(splits, apple, leaf)))
       }
     }
   }

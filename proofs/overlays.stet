@@ -79,11 +79,6 @@ proof fn keys_have_counts(overlay: Overlay, measurements: Int, grades: Int) {
 
 // Fetching the readings.
 
-spec fn hold(pages: [Page], readings: [F32]) -> Bool {
-  readings.size <= pages.size * page_size
-    and every at, value in readings { identical(pages[at / page_size][at % page_size], value) }
-}
-
 // If the node asks about a reading, this is it.
 spec fn is_value(heap: Heap, node: Int, value: F32, readings: [F32]) -> Bool {
   if heap.questions.get(node) is some(some(question)) {
