@@ -15,7 +15,7 @@ pub type Problem =
   | repeated_name(Text)
   | unknown_measurement(Text)
   | unknown_grade(Text)
-  | bad_threshold(Text)
+  | bad_threshold(Text)  // This is for a bad bound or stand-in too.
   | too_deep
   | text_after_end
   | repeated_range(Text)
@@ -137,7 +137,7 @@ fn read_names(edit lines: Lines, keyword: Str) -> Names fails ModelError {
 
   claim lines.all == old lines.all
   claim if succeeds {
-    are_in_order(result)
+    are_numbered_as_listed(result)
       and lines.position() == (old lines).position() + 1
       and lines.statements().get((old lines).position()) is some(words)
       and format.lists(words, keyword, result.keys())
@@ -157,9 +157,11 @@ fn read_names(edit lines: Lines, keyword: Str) -> Names fails ModelError {
 
   var names = Map<Text, Size>()
   for done, name in words[1..] {
-    invariant names.size == done and are_in_order(names) and every at, key in names.keys() {
-      key == words[at + 1] and not format.has_hidden_space(key)
-    }
+    invariant names.size == done
+      and are_numbered_as_listed(names)
+      and every at, key in names.keys() {
+        key == words[at + 1] and not format.has_hidden_space(key)
+      }
 
     if first_hidden_space(name) is some(space) { fail lines.error(:hidden_space(name, space)) }
     if names.has(name) { fail lines.error(:repeated_name(name)) }
@@ -191,8 +193,8 @@ fn read_settings(edit lines: Lines, measurements: Names) -> (List<Range?>, List<
   spec statements = (old lines).statements()
   spec end = format.first_tree(statements)
 
-  proved require are_in_range(measurements)
-  proved require are_in_order(measurements) and lines.position() == 3 <= lines.statements().size
+  proved require are_numbered_as_listed(measurements)
+    and lines.position() == 3 <= lines.statements().size
   claim lines.all == old lines.all
   claim if succeeds { result.0.size == result.1.size == measurements.size }
   claim if succeeds {
@@ -218,19 +220,16 @@ fn read_settings(edit lines: Lines, measurements: Names) -> (List<Range?>, List<
     decreases lines.all.size - lines.done
 
     if lines.next_starting_with("trust") is some(words) {
-      [_, name, first, last] =
-        words else fail lines.error(:expected("`trust MEASUREMENT LOW HIGH`"))
-      measurement = measurements.get(name) else fail lines.error(:unknown_measurement(name))
-      if ranges[measurement] is not none { fail lines.error(:repeated_range(name)) }
-      low = read_threshold(first) else fail lines.error(:bad_threshold(first))
-      high = read_threshold(last) else fail lines.error(:bad_threshold(last))
-      if low > high { fail lines.error(:backward_range(name)) }
-      ranges[measurement] = Range { low, high }
+      (measurement, range) = read_trust(words, measurements, ranges) catch problem {
+        fail lines.error(problem)
+      }
+
+      ranges[measurement] = range
     } else if lines.next_starting_with("assume") is some(words) {
-      [_, name, number] = words else fail lines.error(:expected("`assume MEASUREMENT NUMBER`"))
-      measurement = measurements.get(name) else fail lines.error(:unknown_measurement(name))
-      if stand_ins[measurement] is not none { fail lines.error(:repeated_stand_in(name)) }
-      stand_in = read_threshold(number) else fail lines.error(:bad_threshold(number))
+      (measurement, stand_in) = read_assume(words, measurements, stand_ins) catch problem {
+        fail lines.error(problem)
+      }
+
       stand_ins[measurement] = stand_in
     } else {
       return (ranges, stand_ins)
@@ -238,13 +237,38 @@ fn read_settings(edit lines: Lines, measurements: Names) -> (List<Range?>, List<
   }
 }
 
+// Returns the measurement that a `trust` line names, and its range. `earlier` has the ranges so
+// far.
+fn read_trust(words: [Str], measurements: Names, earlier: [Range?]) -> (Size, Range) fails Problem {
+  proved require are_numbered_as_listed(measurements)
+    and earlier.size == SpecMap.of(measurements).size()
+
+  [_, name, first, last] = words else fail :expected("`trust MEASUREMENT LOW HIGH`")
+  measurement = measurements.get(name) else fail :unknown_measurement(name)
+  if earlier[measurement] is not none { fail :repeated_range(name) }
+  low = read_number(first) else fail :bad_threshold(first)
+  high = read_number(last) else fail :bad_threshold(last)
+  if low > high { fail :backward_range(name) }
+  (measurement, Range { low, high })
+}
+
+// The same, for an `assume` line and its stand-in.
+fn read_assume(words: [Str], measurements: Names, earlier: [F32?]) -> (Size, F32) fails Problem {
+  proved require are_numbered_as_listed(measurements)
+    and earlier.size == SpecMap.of(measurements).size()
+
+  [_, name, number] = words else fail :expected("`assume MEASUREMENT NUMBER`")
+  measurement = measurements.get(name) else fail :unknown_measurement(name)
+  if earlier[measurement] is not none { fail :repeated_stand_in(name) }
+  (measurement, read_number(number) else fail :bad_threshold(number))
+}
+
 // How many more splits a path may have.
 type Levels = Int where 0 <= it <= trees.max_depth
 
 fn read_tree(edit lines: Lines, measurements: Names, grades: Names, levels: Levels) -> Tree
     fails ModelError {
-  proved require are_in_range(measurements) and are_in_range(grades)
-  proved require are_in_order(measurements) and are_in_order(grades)
+  proved require are_numbered_as_listed(measurements) and are_numbered_as_listed(grades)
   claim if succeeds { is_sound(result, levels, measurements.size, grades.size) }
   claim lines.all.size - lines.done <= old (lines.all.size - lines.done)
   claim lines.all == old lines.all
@@ -283,7 +307,7 @@ fn read_tree(edit lines: Lines, measurements: Names, grades: Names, levels: Leve
 
   if levels == 0 { fail lines.error(:too_deep) }
   measurement = measurements.get(name) else fail lines.error(:unknown_measurement(name))
-  threshold = read_threshold(number) else fail lines.error(:bad_threshold(number))
+  threshold = read_number(number) else fail lines.error(:bad_threshold(number))
 
   left = read_tree(edit lines, measurements, grades, levels - 1)
   if lines.next() is not ["else"] { fail lines.error(:expected("`else`")) }
@@ -291,14 +315,15 @@ fn read_tree(edit lines: Lines, measurements: Names, grades: Names, levels: Leve
   :split(Question { measurement, threshold, missing_goes_left }, left, right)
 }
 
-fn read_threshold(word: Str) -> F32? {
+// Reads a threshold, a bound or a stand-in, which is rounded to the nearest F32.
+fn read_number(word: Str) -> F32? {
   claim if format.number_in(word) is some(number) and number.is_finite() { result is not none }
-  claim if result is some(threshold) {
-    threshold.is_finite() and identical(format.number_in(word), result)
+  claim if result is some(number) {
+    number.is_finite() and identical(format.number_in(word), result)
   }
 
-  threshold = try word.bytes.to_f32()
-  if threshold.is_finite() { threshold } else { none }
+  number = try word.bytes.to_f32()
+  if number.is_finite() { number } else { none }
 }
 
 type Lines { all: List<Str>, done: Size } where done <= all.size

@@ -1,13 +1,9 @@
 // Why the reader follows format.stet.
 part of reader
 
-// A name's place is its position among the keys.
-spec fn are_in_order(names: Names) -> Bool {
+// Each name's number is its position in the line that listed it.
+spec fn are_numbered_as_listed(names: Names) -> Bool {
   every name, place in names { SpecMap.of(names).keys().get(place) == name }
-}
-
-spec fn are_in_range(names: Names) -> Bool {
-  every _, place in names { place < SpecMap.of(names).size() }
 }
 
 spec fn Lines.statements(self) -> List<format.Words> { format.statements(@all) }
