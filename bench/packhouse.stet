@@ -2,7 +2,7 @@
 // 1,000,000 one at a time, and assesses some more. Making up the model and the apples isn't timed.
 import applegrade { Assessment, Model, Verdict }
 import random { Rng }
-import ../demo/training { Example, Names }
+import ../demo/training { Example, Header }
 
 const batch_size = 50_000
 
@@ -102,7 +102,7 @@ fn time<E>(name: Str, edit rng: Rng, batches: Size, grade_all: fn([List<F32>]) -
 
 fn main() {
   var rng = random.new(2027)
-  names = Names {
+  header = Header {
     measurements: Sensor.all.map(sensor => "{sensor.name}"),
     grades,
     ranges: Sensor.all.map(sensor => {
@@ -114,7 +114,8 @@ fn main() {
     }),
   }
 
-  text = training.model_text(edit rng, names, 300, example)
+  trees = training.train(edit rng, header, 300, example)
+  text = header.model_text(trees)
 
   start = Clock.monotonic()
   model = Model.load(text)
@@ -130,8 +131,7 @@ fn main() {
   compare("blemish lost", model, edit rng, _ => :blemish_mm2)
 
   // The same trees, with each sensor's mean as its stand-in.
-  stand_ins = Sensor.all.map(sensor => "assume {sensor.name} {sensor.mean}\n").join("")
-  first_tree = text.find_bytes("tree\n") else panic("a model has a tree")
-  assuming = Model.load("{text[..first_tree]}{stand_ins}{text[first_tree..]}")
+  stand_ins = Sensor.all.map(sensor => ("{sensor.name}", F32(sensor.mean)))
+  assuming = Model.load(Header { ..header, stand_ins }.model_text(trees))
   time("stand-ins", edit rng, 100, apples => assuming.grade_batch(apples).sum(checksum))
 }

@@ -1,7 +1,7 @@
 // Makes up apples and a model for them. A real sorter would get its apples from cameras and scales.
 import applegrade
 import random { Rng }
-import ./training { Example, Names }
+import ./training { Example, Header }
 
 const measurements: List<Text> = ["weight_g", "red_percent", "blemish_mm2", "sugar_brix"]
 const grades: List<Text> = ["cull", "juice", "fancy", "extra_fancy"]
@@ -39,7 +39,8 @@ fn inspectors_grade(apple: [F32]) -> Size {
 }
 
 pub fn model_text(edit rng: Rng, tree_count: Size) -> Text {
-  training.model_text(edit rng, Names { measurements, grades, ranges }, tree_count, example)
+  header = Header { measurements, grades, ranges }
+  header.model_text(training.train(edit rng, header, tree_count, example))
 }
 
 fn example(edit rng: Rng) -> Example {

@@ -6,55 +6,66 @@ import random { Rng }
 // An apple that a person has graded.
 pub data Example { apple: List<F32>, grade: Size }
 
-// What a model's text says before its trees. `ranges` has a measurement's name and its two bounds.
-pub data Names { measurements: List<Text>, grades: List<Text>, ranges: List<(Text, F32, F32)> = [] }
+// What a model's text says before its trees. Each range and stand-in has its measurement's name.
+pub data Header {
+  measurements: List<Text>,
+  grades: List<Text>,
+  ranges: List<(Text, F32, F32)> = [],
+  stand_ins: List<(Text, F32)> = [],
+}
 
-// Returns a model's text. Each tree learns from its own few examples.
-pub fn model_text(
+// Returns the text of a whole model, which has these trees.
+pub fn Header.model_text(self, trees: Str) -> Text {
+  var text = "apple-model 1\nmeasurements {@measurements.join(" ")}\ngrades {@grades.join(" ")}\n"
+  for (name, low, high) in @ranges { text.add("trust {name} {low} {high}\n") }
+  for (name, number) in @stand_ins { text.add("assume {name} {number}\n") }
+  "{text}{trees}end\n"
+}
+
+// Returns the text of this many trees. Each learns from its own few examples.
+pub fn train(
   edit rng: Rng,
-  names: Names,
+  header: Header,
   tree_count: Size,
   example: fn(edit Rng) -> Example,
 ) -> Text {
-  var text = "apple-model 1\nmeasurements {names.measurements.join(" ")}\n"
-  text.add("grades {names.grades.join(" ")}\n")
-  for (name, low, high) in names.ranges { text.add("trust {name} {low} {high}\n") }
+  var text = ""
   for _ in 0..tree_count {
     examples = List.filled_by(200, _ => example(edit rng))
-    text.add("tree\n{grow(edit rng, names, examples, applegrade.max_depth)}")
+    text.add("tree\n{grow(edit rng, header, examples, applegrade.max_depth)}")
   }
 
-  text + "end\n"
+  text
 }
 
 type Levels = Int where 0 <= it <= applegrade.max_depth
 
 // Tries a few splits at random, and keeps the one that leaves the fewest mixed grades.
-fn grow(edit rng: Rng, names: Names, examples: [Example], levels: Levels) -> Text {
+fn grow(edit rng: Rng, header: Header, examples: [Example], levels: Levels) -> Text {
   decreases levels
 
-  counts = count_grades(names, examples)
+  counts = count_grades(header, examples)
   favorite = counts.find_max_by(count => count) else panic("there are grades")
-  vote = "vote {names.grades[favorite]}\n"
+  vote = "vote {header.grades[favorite]}\n"
   if levels == 0 or counts.has(examples.size) { return vote }
 
-  splits = List.filled_by(8, _ => any_split(edit rng, names, examples))
+  splits = List.filled_by(8, _ => any_split(edit rng, header, examples))
   best = splits
       .filter(split => split.right.size > 0)
-      .min_by(split => { mixing(names, split.left) + mixing(names, split.right) })
+      .min_by(split => { mixing(header, split.left) + mixing(header, split.right) })
     else return vote
 
   // An apple without this measurement goes the way that most examples did.
   ending = if best.left.size >= best.right.size { " or missing" } else { "" }
-  left = grow(edit rng, names, best.left, levels - 1)
-  right = grow(edit rng, names, best.right, levels - 1)
-  "if {names.measurements[best.measurement]} <= {best.threshold}{ending}\n{left}else\n{right}"
+  left = grow(edit rng, header, best.left, levels - 1)
+  right = grow(edit rng, header, best.right, levels - 1)
+  "if {header.measurements[best.measurement]} <= {best.threshold}{ending}\n{left}else\n{right}"
 }
 
 data Split { measurement: Size, threshold: F32, left: List<Example>, right: List<Example> }
 
-fn any_split(edit rng: Rng, names: Names, examples: [Example]) -> Split {
-  measurement = rng.below(names.measurements.size)
+fn any_split(edit rng: Rng, header: Header, examples: [Example]) -> Split {
+  measurement = rng.below(header.measurements.size)
   threshold = examples[rng.below(examples.size)].apple[measurement]
   Split {
     measurement,
@@ -64,12 +75,12 @@ fn any_split(edit rng: Rng, names: Names, examples: [Example]) -> Split {
   }
 }
 
-fn count_grades(names: Names, examples: [Example]) -> List<Int> {
-  List.filled_by(names.grades.size, grade => examples.count(example => example.grade == grade))
+fn count_grades(header: Header, examples: [Example]) -> List<Int> {
+  List.filled_by(header.grades.size, grade => examples.count(example => example.grade == grade))
 }
 
 // The Gini impurity, weighted by the number of examples.
-fn mixing(names: Names, examples: [Example]) -> F64 {
-  counts = count_grades(names, examples)
+fn mixing(header: Header, examples: [Example]) -> F64 {
+  counts = count_grades(header, examples)
   F64(counts.sum(count => count * (examples.size - count))) / F64(examples.size)
 }
