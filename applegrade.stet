@@ -1,10 +1,12 @@
 // Grades apples from their measurements, by the votes of hundreds of small decision trees.
 //
-// An apple is a list of measurements, in the order of `Model.measurements`.
+// An apple is a list of measurements, in the order of `Model.measurements`. This file has the calls
+// and what they claim. Their helpers are in answers.stet, the claims' terms are in terms.stet, and
+// the rules that relate one call to another are in laws.stet.
 
 pub module
 
-part proofs/applegrade
+part answers, laws, terms, proofs/applegrade
 
 must only panic explicitly
 
@@ -20,46 +22,6 @@ import ./sections { Section }
 import ./trees { Forest, Tree }
 import ./votes { winner }
 import ./walk
-
-// The most splits that a tree may have on a path from its root to a leaf.
-pub const max_depth = trees.max_depth
-
-// Stands for a measurement that wasn't taken. Any NaN means the same.
-pub const missing: F32 = F32.nan()
-
-// Whatever a split's threshold, `missing` goes left just if the split says `or missing`.
-claim every question: trees.Question {
-  if question.measurement == 0 {
-    walk.goes_left(question, [missing]) == question.missing_goes_left
-  }
-}
-
-// A batch with fewer votes than this to count is done before other cores could help.
-const votes_worth_sharing = 30_000
-
-pub type ModelError = reader.ModelError
-pub type Problem = reader.Problem
-pub type Assessment = assessments.Assessment
-pub type Range = trees.Range
-
-// An apple doesn't have one number for each of the model's measurements.
-pub data WrongCount { needed: Size, given: Size }
-
-WrongCount is Shown {
-  fn text(self) -> Text {
-    "the apple has {@given.with_noun("measurement")}, and the model needs {@needed}"
-  }
-}
-
-// `index` is the apple's position in its batch, from 0.
-pub data BadApple { index: Size, count: WrongCount }
-
-BadApple is Shown {
-  fn text(self) -> Text { "at index {@index} of the batch, {@count}" }
-}
-
-// `grade` is a position in `Model.grades`, and `votes` has a count for each of those.
-pub data Verdict { grade: Size, votes: List<Int> }
 
 pub type Model {
   pub readonly measurements: List<Text>,
@@ -78,8 +40,6 @@ pub type Model {
   claim identical(@blocks.flat_map(block => block.trees), @routed_trees())
   claim identical(sections.trees_of(@sections), @routed_trees())
   claim identical(overlays.trees_of(@overlays), @trees)
-
-spec fn Model.routed_trees(self) -> List<Tree> { @trees.map(tree => gaps.routed(tree, @stand_ins)) }
 
 // Reads and checks a model's text, whose format is in README.md.
 pub fn Model.load(text: Str) -> Model fails ModelError {
@@ -299,229 +259,32 @@ pub fn Model.assess_batch(self, apples: [List<F32>]) -> List<Assessment> fails B
   assessed
 }
 
-fn Model.has_grades_of(self, assessment: Assessment) -> Bool {
-  assessment.worst <= assessment.best < @grades.size
-    and assessment.sure.size == assessment.possible.size == @grades.size
-}
+// `grade` is a position in `Model.grades`, and `votes` has a count for each of those.
+pub data Verdict { grade: Size, votes: List<Int> }
 
-fn Model.is_small(self, apples: [List<F32>]) -> Bool {
-  apples.size < votes_worth_sharing / @tree_count
-}
+pub type ModelError = reader.ModelError
+pub type Problem = reader.Problem
+pub type Assessment = assessments.Assessment
+pub type Range = trees.Range
 
-fn Model.check_counts(self, apples: [List<F32>]) fails BadApple {
-  for index, apple in apples {
-    @check_count(apple) catch count { fail BadApple { index, count } }
+// An apple doesn't have one number for each of the model's measurements.
+pub data WrongCount { needed: Size, given: Size }
+
+WrongCount is Shown {
+  fn text(self) -> Text {
+    "the apple has {@given.with_noun("measurement")}, and the model needs {@needed}"
   }
 }
 
-fn Model.check_count(self, apple: [F32]) fails WrongCount {
-  if apple.size != @measurements.size {
-    fail WrongCount { needed: @measurements.size, given: apple.size }
-  }
+// `index` is the apple's position in its batch, from 0.
+pub data BadApple { index: Size, count: WrongCount }
+
+BadApple is Shown {
+  fn text(self) -> Text { "at index {@index} of the batch, {@count}" }
 }
 
-fn Model.verdict(self, apple: [F32]) -> Verdict {
-  // A user's release couldn't meet a `proved require` inside `grade_batch`'s closures.
-  require apple.size == @measurements.size
-  claim result.grade < result.votes.size == @grades.size
-  claim @is_tally(result.votes, apple) and result.follows_its_votes()
+// Stands for a measurement that wasn't taken. Any NaN means the same.
+pub const missing: F32 = F32.nan()
 
-  proof stand_ins_are_built_in(self, apple)
-  votes = sections.tally(@sections, @grades.size, apple)
-  Verdict { grade: winner(votes), votes }
-}
-
-fn Model.assessment(self, apple: [F32]) -> Assessment {
-  spec trusted = reach.trusted(@ranges, apple)
-
-  require apple.size == @measurements.size
-  claim @has_grades_of(result)
-  claim result.lost.all(at => at < @measurements.size)
-  claim result.retake.all(at => at < @measurements.size)
-  claim @is_assessment(result, apple)
-
-  proof own_grade_is_running(self, apple)
-
-  // Grading is ten times as fast as the overlays, and gives the same answer if nothing is lost.
-  lost = assessments.find_lost(@ranges, apple)
-  if lost.is_empty() {
-    Verdict { grade, votes } = @verdict(apple)
-    proof tally_is_sure(self, apple)
-    return Assessment { lost, sure: votes, possible: votes, worst: grade, best: grade, retake: [] }
-  }
-
-  var readings = copy apple
-  for done, measurement in lost {
-    invariant readings.size == apple.size and every at, value in readings {
-      identical(value, if lost[..done].has(at) { missing } else { apple[at] })
-    }
-
-    readings[measurement] = missing
-  }
-
-  prove identical(readings, trusted)
-  counts = overlays.count(@overlays, @grades.size, readings)
-  prove counts.sure == @sure_votes(apple)
-    and counts.possible == @possible_votes(apple)
-    and counts.doubts == @doubts(apple)
-  assessment = assessments.from_counts(lost, counts)
-
-  // This is proved never to fail. But without it, a user's lookups of the measurements to retake
-  // would need the long claims.
-  if not assessment.retake.all(at => at < @measurements.size) { never }
-  assessment
-}
-
-// Each part of the assessment is what README.md says, in terms of what the trees can reach.
-pub spec fn Model.is_assessment(self, assessment: Assessment, apple: [F32]) -> Bool {
-  assessments.are_lost(assessment.lost, @ranges, apple)
-    and assessment.sure == @sure_votes(apple)
-    and assessment.possible == @possible_votes(apple)
-    and assessment.follows_from(@doubts(apple))
-}
-
-spec fn Model.sure_votes(self, apple: [F32]) -> List<Int> {
-  range_list(0, @grades.size)
-    .map(grade => reach.sure_votes(@trees, reach.trusted(@ranges, apple), grade))
-}
-
-spec fn Model.possible_votes(self, apple: [F32]) -> List<Int> {
-  range_list(0, @grades.size)
-    .map(grade => reach.possible_votes(@trees, reach.trusted(@ranges, apple), grade))
-}
-
-spec fn Model.doubts(self, apple: [F32]) -> List<Int> {
-  range_list(0, apple.size)
-    .map(at => reach.trees_in_doubt(@trees, reach.trusted(@ranges, apple), at))
-}
-
-// Any other apple is refused. A law tests this before it assesses one, since in a user's release a
-// law's lists may be too long to pass to code.
-spec fn Model.fits(self, apple: [F32]) -> Bool { apple.size == @measurements.size }
-
-// Whatever the lost readings really were, grading the apple with them gives a grade from its worst
-// to its best.
-pub proof fn real_grade_is_in_the_running(model: Model, apple: [F32], real: [F32]) {
-  require real.size == apple.size
-  require every at, value in apple {
-    reach.is_lost(model.ranges, apple, at) or identical(real[at], value)
-  }
-
-  claim if model.fits(apple)
-      and model.assess(apple) returns assessment
-      and model.grade(real) returns verdict {
-    assessment.worst <= verdict.grade <= assessment.best
-  }
-
-  if not model.fits(apple) { return }
-
-  // Stand-ins only replace missing readings, which are lost.
-  prove reach.agrees(model.filled(real), reach.trusted(model.ranges, apple))
-
-  tally_is_between(model, apple, model.filled(real))
-  if model.assess(apple) returns assessment and model.grade(real) returns verdict {
-    prove assessments.is_running(assessment.sure, assessment.possible, verdict.grade)
-  }
-}
-
-// Trusted readings for just the measurements to retake always settle the apple.
-pub proof fn retaking_settles(model: Model, apple: [F32], retaken: [F32]) {
-  claim if model.fits(apple)
-      and model.fits(retaken)
-      and model.assess(apple) returns first
-      and model.assess(retaken) returns second {
-    if model.is_retake(retaken, apple, first.retake) { second.is_settled() }
-  }
-
-  if not model.fits(apple) { return }
-  if model.assess(apple) returns first and model.is_retake(retaken, apple, first.retake) {
-    second_is_settled(model, apple, first, retaken, model.assessment(retaken))
-  }
-}
-
-// `retaken` has trusted readings for these measurements, and the apple's own for the rest.
-pub spec fn Model.is_retake(self, retaken: [F32], apple: [F32], measurements: [Size]) -> Bool {
-  retaken.size == apple.size and every at, value in retaken {
-    if measurements.has(at) {
-      not reach.is_lost(@ranges, retaken, at)
-    } else {
-      identical(value, apple[at])
-    }
-  }
-}
-
-// An apple with nothing lost is settled at the grade that grading gives, and its sure and possible
-// votes are both its tally.
-pub proof fn nothing_lost_is_settled(model: Model, apple: [F32]) {
-  require every at in 0..apple.size { not reach.is_lost(model.ranges, apple, at) }
-  claim if model.fits(apple)
-      and model.assess(apple) returns assessment
-      and model.grade(apple) returns verdict {
-    assessment.worst == assessment.best == verdict.grade
-      and assessment.sure == verdict.votes
-      and assessment.possible == verdict.votes
-  }
-
-  if model.fits(apple) {
-    tally_is_sure(model, apple)
-    own_grade_is_running(model, apple)
-  }
-}
-
-// Each grade has the votes of just the trees whose plain walk, with the stand-ins, reaches it.
-pub spec fn Model.is_tally(self, votes: [Int], apple: [F32]) -> Bool {
-  votes.size == @grades.size
-    and every grade, count in votes { count == walk.votes_for(@trees, @filled(apple), grade) }
-}
-
-spec fn Model.filled(self, apple: [F32]) -> List<F32> { walk.filled(@stand_ins, apple) }
-
-// An apple whose missing readings have stand-ins gets the same grade, tally and leaves as one that
-// really read those numbers.
-pub proof fn stand_ins_count_as_readings(model: Model, apple: [F32], real: [F32]) {
-  require real.size == apple.size == model.measurements.size
-  require every at, value in apple {
-    identical(real[at], if value.is_nan() { model.stand_ins[at] else value } else { value })
-  }
-
-  claim model.grade(apple) == model.grade(real) and model.leaves(apple) == model.leaves(real)
-
-  prove identical(model.filled(apple), model.filled(real))
-}
-
-// Any other apple is walked just as it is. So a reading that's there is never replaced, and a model
-// with no stand-ins goes by its branches alone.
-pub proof fn only_gaps_are_filled(model: Model, apple: [F32]) {
-  require apple.size == model.measurements.size
-  require every at, value in apple { not value.is_nan() or model.stand_ins[at] is none }
-  claim model.leaves(apple) == model.trees.map(tree => walk.leaf(tree, apple))
-  claim every grade, count in model.grade(apple).votes {
-    count == walk.votes_for(model.trees, apple, grade)
-  }
-
-  prove identical(model.filled(apple), apple)
-}
-
-// `grade` counts the votes of the very leaves that `leaves` returns, though they share no code.
-pub proof fn votes_come_from_leaves(model: Model, apple: [F32]) {
-  claim if model.grade(apple) returns verdict and model.leaves(apple) returns leaves {
-    every grade, count in verdict.votes {
-      count == range_list(0, leaves.size)
-        .count(at => walk.leaf_grades(model.trees[at])[leaves[at]] == grade)
-    }
-  }
-
-  filled = model.filled(apple)
-  prove every tree in model.trees {
-    walk.vote(tree, filled) == walk.leaf_grades(tree)[walk.leaf(tree, filled)]
-  } by {
-    walk.vote_is_its_leafs(tree, filled)
-  }
-}
-
-// No grade has more votes than the one that's given, and every worse grade has fewer.
-pub spec fn Verdict.follows_its_votes(self) -> Bool {
-  @grade < @votes.size
-    and (every count in @votes { count <= @votes[@grade] })
-    and (every worse in 0..@grade { @votes[worse] < @votes[@grade] })
-}
+// The most splits that a tree may have on a path from its root to a leaf.
+pub const max_depth = trees.max_depth

@@ -4,7 +4,8 @@
 set -e
 cd "$(dirname "$0")/.."
 
-for law in $(sed -n 's/^pub proof fn \([a-z_]*\).*/\1/p' applegrade.stet); do
+laws=$(sed -n 's/^pub proof fn \([a-z_]*\).*/\1/p' laws.stet)
+for law in ${laws:?laws.stet has no laws.}; do
   grep -q "proof applegrade.$law(model, apple" slow/user_laws.sh \
     || { echo "No function here calls $law on any apple." >&2; exit 1; }
 done
