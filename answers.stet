@@ -23,7 +23,7 @@ fn Model.is_small(self, apples: [List<F32>]) -> Bool {
 fn Model.verdict(self, apple: [F32]) -> Verdict {
   // A user's release couldn't meet a `proved require` inside `grade_batch`'s closures.
   require apple.size == @measurements.size
-  claim result.grade < result.votes.size == @grades.size
+  claim @can_look_up_verdicts([result])
   claim @is_tally(result.votes, apple) and result.follows_its_votes()
 
   proof stand_ins_are_built_in(self, apple)
@@ -35,44 +35,26 @@ fn Model.assessment(self, apple: [F32]) -> Assessment {
   spec trusted = reach.trusted(@ranges, apple)
 
   require apple.size == @measurements.size
-  claim @has_grades_of(result)
-  claim result.lost.all(at => at < @measurements.size)
-  claim result.retake.all(at => at < @measurements.size)
+  claim @can_look_up_assessments([result])
   claim @is_assessment(result, apple)
-
-  proof own_grade_is_running(self, apple)
 
   // Grading is ten times as fast as the overlays, and gives the same answer if nothing is lost.
   lost = assessments.find_lost(@ranges, apple)
   if lost.is_empty() {
     Verdict { grade, votes } = @verdict(apple)
     proof tally_is_sure(self, apple)
+    proof own_grade_is_running(self, apple, votes, grade)
     return Assessment { lost, sure: votes, possible: votes, worst: grade, best: grade, retake: [] }
   }
 
-  var readings = copy apple
-  for done, measurement in lost {
-    invariant readings.size == apple.size and every at, value in readings {
-      identical(value, if lost[..done].has(at) { missing } else { apple[at] })
-    }
-
-    readings[measurement] = missing
-  }
-
+  readings = assessments.without_lost(apple, lost)
   prove identical(readings, trusted)
   counts = overlays.count(@overlays, @grades.size, readings)
   prove counts.sure == @sure_votes(apple)
     and counts.possible == @possible_votes(apple)
     and counts.doubts == @doubts(apple)
+  proof running_is_never_empty(self, apple)
   assessment = assessments.from_counts(lost, counts)
-
-  // This is proved never to fail. But without it, a user's lookups of the measurements to retake
-  // would need the long claims.
-  if not assessment.retake.all(at => at < @measurements.size) { never }
+  if not @can_look_up_measurements(assessment.retake) { never }
   assessment
-}
-
-fn Model.has_grades_of(self, assessment: Assessment) -> Bool {
-  assessment.worst <= assessment.best < @grades.size
-    and assessment.sure.size == assessment.possible.size == @grades.size
 }

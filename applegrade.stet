@@ -1,12 +1,12 @@
 // Grades apples from their measurements, by the votes of hundreds of small decision trees.
 //
 // An apple is a list of measurements, in the order of `Model.measurements`. This file has the calls
-// and what they claim. Their helpers are in answers.stet, the claims' terms are in terms.stet, and
-// the rules that relate one call to another are in laws.stet.
+// and what they claim. Their helpers are in answers.stet, the claims' terms are in terms.stet and
+// lookups.stet, and the rules that relate one call to another are in laws.stet.
 
 pub module
 
-part answers, laws, terms, proofs/applegrade
+part answers, laws, lookups, terms, proofs/applegrade
 
 must only panic explicitly
 
@@ -115,8 +115,7 @@ pub fn Model.grade(self, apple: [F32]) -> Verdict fails WrongCount {
     @is_tally(result.votes, apple) and result.follows_its_votes()
   }
 
-  // This follows from the claim above, but is short enough to prove a user's indexes.
-  claim if succeeds { result.grade < result.votes.size == @grades.size }
+  claim if succeeds { @can_look_up_verdicts([result]) }
 
   // No vote is lost or made up, and no apple is given a grade that no tree chose.
   claim if succeeds {
@@ -146,9 +145,12 @@ pub fn Model.grade_batch(self, apples: [List<F32>]) -> List<Verdict> fails BadAp
   claim if fails bad {
     bad.index < apples.size
       and (every apple in apples[..bad.index] { apple.size == @measurements.size })
-      and @grade(apples[bad.index]) fails count
-      and count == bad.count
+      and bad.count.given == apples[bad.index].size
+      and bad.count.needed == @measurements.size
+      and bad.count.given != bad.count.needed
   }
+
+  claim if fails bad { @grade(apples[bad.index]) fails count and count == bad.count }
 
   // An apple gets the verdict that it would get alone.
   claim if succeeds {
@@ -161,18 +163,12 @@ pub fn Model.grade_batch(self, apples: [List<F32>]) -> List<Verdict> fails BadAp
     }
   }
 
-  // This follows from the claim above, but is short enough to prove a user's indexes.
-  claim if succeeds {
-    result.all(verdict => verdict.grade < verdict.votes.size == @grades.size)
-  }
+  claim if succeeds { @can_look_up_verdicts(result) }
 
   @check_counts(apples)
   if @is_small(apples) { return apples.map(apple => @verdict(apple)) }
   verdicts = parallel.map(apples, apple => @verdict(apple))
-
-  // This is proved never to fail. But without it, the short claim above is too hard for a user's
-  // release to prove through `parallel.map`, and their indexes would need the long ones.
-  if not verdicts.all(verdict => verdict.grade < verdict.votes.size == @grades.size) { never }
+  if not @can_look_up_verdicts(verdicts) { never }
   verdicts
 }
 
@@ -207,11 +203,7 @@ pub fn Model.assess(self, apple: [F32]) -> Assessment fails WrongCount {
   }
 
   claim if succeeds { @is_assessment(result, apple) }
-
-  // These follow from the claim above, but are short enough to prove a user's indexes.
-  claim if succeeds { @has_grades_of(result) }
-  claim if succeeds { result.lost.all(at => at < @measurements.size) }
-  claim if succeeds { result.retake.all(at => at < @measurements.size) }
+  claim if succeeds { @can_look_up_assessments([result]) }
 
   @check_count(apple)
   @assessment(apple)
@@ -237,25 +229,12 @@ pub fn Model.assess_batch(self, apples: [List<F32>]) -> List<Assessment> fails B
     every at, assessment in result { @is_assessment(assessment, apples[at]) }
   }
 
-  // These follow from the claim above, but are short enough to prove a user's indexes.
-  claim if succeeds { result.all(one => @has_grades_of(one)) }
-
-  claim if succeeds {
-    result.all(one => one.lost.all(at => at < @measurements.size))
-  }
-
-  claim if succeeds {
-    result.all(one => one.retake.all(at => at < @measurements.size))
-  }
+  claim if succeeds { @can_look_up_assessments(result) }
 
   @check_counts(apples)
   if @is_small(apples) { return apples.map(apple => @assessment(apple)) }
   assessed = parallel.map(apples, apple => @assessment(apple))
-
-  // As in `grade_batch`, these never fail, but they keep the proofs of a user's indexes short.
-  if not assessed.all(one => @has_grades_of(one)) { never }
-  if not assessed.all(one => one.lost.all(at => at < @measurements.size)) { never }
-  if not assessed.all(one => one.retake.all(at => at < @measurements.size)) { never }
+  if not @can_look_up_assessments(assessed) { never }
   assessed
 }
 

@@ -90,6 +90,26 @@ pub fn find_lost(ranges: [Range?], apple: [F32]) -> List<Size> {
   lost
 }
 
+// Returns the apple with a NaN for each lost reading, which is how the overlays take it.
+internal fn without_lost(apple: [F32], lost: [Size]) -> List<F32> {
+  require lost.all(measurement => measurement < apple.size)
+  claim result.size == apple.size
+  claim every at, value in result {
+    identical(value, if lost.has(at) { F32.nan() } else { apple[at] })
+  }
+
+  var readings = copy apple
+  for done, measurement in lost {
+    invariant readings.size == apple.size and every at, value in readings {
+      identical(value, if lost[..done].has(at) { F32.nan() } else { apple[at] })
+    }
+
+    readings[measurement] = F32.nan()
+  }
+
+  readings
+}
+
 internal fn from_counts(take lost: List<Size>, take counts: Counts) -> Assessment {
   proved require counts.sure.size == counts.possible.size
     and every grade, count in counts.sure { 0 <= count <= counts.possible[grade] }

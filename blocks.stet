@@ -57,6 +57,10 @@ internal fn lay_out(forest: [Tree]) -> List<Block> {
   proved require every tree in forest { trees.depth(tree) <= trees.max_depth }
   claim identical(result.flat_map(block => block.trees), forest)
 
+  prove every tree in forest { trees.leaf_count(tree) <= 32 } by {
+    trees.depth_limits_leaves(tree, trees.max_depth)
+  }
+
   var blocks = List<Block>(), first: Size = 0
   while first < forest.size {
     end = min(first + lanes, forest.size)

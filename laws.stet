@@ -3,18 +3,17 @@ part of applegrade
 
 // `grade` counts the votes of the very leaves that `leaves` returns, though they share no code.
 pub proof fn votes_come_from_leaves(model: Model, apple: [F32]) {
-  claim if model.grade(apple) returns verdict and model.leaves(apple) returns leaves {
+  claim if model.fits(apple)
+      and model.grade(apple) returns verdict
+      and model.leaves(apple) returns leaves {
     every grade, count in verdict.votes {
       count == range_list(0, leaves.size)
         .count(at => walk.leaf_grades(model.trees[at])[leaves[at]] == grade)
     }
   }
 
-  filled = model.filled(apple)
-  prove every tree in model.trees {
-    walk.vote(tree, filled) == walk.leaf_grades(tree)[walk.leaf(tree, filled)]
-  } by {
-    walk.vote_is_its_leafs(tree, filled)
+  if model.fits(apple) and model.leaves(apple) returns leaves {
+    walk.votes_are_their_leaves(model.trees, model.filled(apple), leaves)
   }
 }
 
@@ -103,12 +102,12 @@ pub proof fn nothing_lost_is_settled(model: Model, apple: [F32]) {
       and assessment.possible == verdict.votes
   }
 
-  if model.fits(apple) {
+  if model.fits(apple) and model.grade(apple) returns verdict {
     tally_is_sure(model, apple)
-    own_grade_is_running(model, apple)
+    own_grade_is_running(model, apple, verdict.votes, verdict.grade)
   }
 }
 
-// Any other apple is refused. A law tests this before it assesses one, since in a user's release a
-// law's lists may be too long to pass to code.
+// Any other apple is refused. A law tests this before it passes one to a call, since in a user's
+// release a law's lists may be too long to pass to code.
 spec fn Model.fits(self, apple: [F32]) -> Bool { apple.size == @measurements.size }

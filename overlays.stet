@@ -103,10 +103,7 @@ fn page_of(measurement: Size?) -> Size? { (try measurement) / page_size }
 
 // Counts what the trees can reach, for an apple whose lost readings are NaNs.
 internal simd fn count(overlays: [Overlay], grade_count: Size, readings: [F32]) -> Counts {
-  proved require every overlay in overlays {
-    trees.are_sound(overlay.trees(), readings.size, grade_count)
-  }
-
+  proved require trees.are_sound(trees_of(overlays), readings.size, grade_count)
   proved require trees_of(overlays).size <= 1 << 56
   claim result.sure.size == result.possible.size == grade_count
     and result.doubts.size == readings.size

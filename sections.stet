@@ -53,6 +53,10 @@ internal fn lay_out(forest: [Tree], grade_count: Size) -> List<Section> {
   proved require forest.size > 0 and every tree in forest { trees.depth(tree) <= trees.max_depth }
   claim identical(trees_of(result), forest)
 
+  prove every tree in forest { trees.leaf_count(tree) <= 32 } by {
+    trees.depth_limits_leaves(tree, trees.max_depth)
+  }
+
   // Each ballot is checked against every row, so many grades are quicker in smaller sections.
   lane_size = (4096 / max(grade_count, 1)).clamp(1, max_rows) * word_bits
 
@@ -162,10 +166,7 @@ fn Ballot.new(grades: [Size], voters: Map<Size, Rows>, row_count: Size) -> Ballo
 
 // Returns how many trees vote for each grade.
 internal simd fn tally(sections: [Section], grade_count: Size, apple: [F32]) -> List<Int> {
-  proved require every section in sections {
-    trees.are_sound(section.trees(), apple.size, grade_count)
-  }
-
+  proved require trees.are_sound(trees_of(sections), apple.size, grade_count)
   proved require trees_of(sections).size <= 1 << 56
   claim result.size == grade_count
   claim every grade, count in result { count == walk.votes_for(trees_of(sections), apple, grade) }

@@ -40,7 +40,6 @@ pub spec fn is_sound(tree: Tree, levels: Int, measurements: Int, grades: Int) ->
 // The most splits on any path.
 pub spec fn depth(tree: Tree) -> Int {
   claim result >= 0
-  claim leaf_count(tree) <= 1 << result
 
   :split(_, left, right) = tree else return 0
   1 + max(depth(left), depth(right))
@@ -52,6 +51,17 @@ pub spec fn leaf_count(tree: Tree) -> Int {
   match tree {
     :vote(_) => 1
     :split(_, left, right) => leaf_count(left) + leaf_count(right)
+  }
+}
+
+// This isn't a claim on `depth`, where the shift would slow every proof that has a model in it.
+pub proof fn depth_limits_leaves(tree: Tree, levels: Int) {
+  require depth(tree) <= levels
+  claim leaf_count(tree) <= 1 << levels
+
+  if tree is :split(_, left, right) {
+    depth_limits_leaves(left, levels - 1)
+    depth_limits_leaves(right, levels - 1)
   }
 }
 

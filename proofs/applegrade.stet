@@ -39,19 +39,48 @@ proof fn tally_is_between(model: Model, apple: [F32], real: [F32]) {
   }
 }
 
-// So the running is never empty.
-proof fn own_grade_is_running(model: Model, apple: [F32]) {
+// So the grade that grading gives is in the running.
+proof fn own_grade_is_running(model: Model, apple: [F32], votes: [Int], grade: Int) {
+  require apple.size == model.measurements.size and model.is_tally(votes, apple)
+  require is_winner(votes, grade)
+  claim assessments.is_running(model.sure_votes(apple), model.possible_votes(apple), grade)
+
+  tally_is_between(model, apple, model.filled(apple))
+  walk.votes_add_up(votes, model.trees, model.filled(apple))
+}
+
+// This works out that grade by itself. A user's release may not be able to show that the code for
+// grading returns, and then learns nothing from a lemma that calls it.
+proof fn running_is_never_empty(model: Model, apple: [F32]) {
   spec sure = model.sure_votes(apple)
   spec possible = model.possible_votes(apple)
 
   require apple.size == model.measurements.size
 
   claim every grade, count in sure { 0 <= count <= possible[grade] }
-  claim assessments.is_running(sure, possible, model.verdict(apple).grade)
+  claim any grade in 0..possible.size { assessments.is_running(sure, possible, grade) }
 
   filled = model.filled(apple)
+  votes = range_list(0, model.grades.size).map(grade => walk.votes_for(model.trees, filled, grade))
   tally_is_between(model, apple, filled)
-  walk.votes_add_up(model.verdict(apple).votes, model.trees, filled)
+  own_grade_is_running(model, apple, votes, winner_of(votes))
+}
+
+spec fn is_winner(votes: [Int], grade: Int) -> Bool {
+  0 <= grade < votes.size
+    and (every count in votes { count <= votes[grade] })
+    and (every worse in 0..grade { votes[worse] < votes[grade] })
+}
+
+spec fn winner_of(votes: [Int]) -> Int {
+  require votes.size > 0
+  claim is_winner(votes, result)
+  decreases votes.size
+
+  last = votes.size - 1
+  if last == 0 { return 0 }
+  earlier = winner_of(votes[..last])
+  if votes[last] > votes[earlier] { last } else { earlier }
 }
 
 proof fn tally_is_sure(model: Model, apple: [F32]) {

@@ -1,7 +1,19 @@
 // Why a walk votes for its leaf's grade, and why the trees' votes add up.
 part of walk
 
-pub proof fn vote_is_its_leafs(tree: Tree, apple: [F32]) {
+pub proof fn votes_are_their_leaves(forest: [Tree], apple: [F32], leaves: [Int]) {
+  require leaves == forest.map(tree => leaf(tree, apple))
+  claim every grade: Int {
+    votes_for(forest, apple, grade)
+      == range_list(0, leaves.size).count(at => leaf_grades(forest[at])[leaves[at]] == grade)
+  }
+
+  prove every tree in forest { vote(tree, apple) == leaf_grades(tree)[leaf(tree, apple)] } by {
+    vote_is_its_leafs(tree, apple)
+  }
+}
+
+proof fn vote_is_its_leafs(tree: Tree, apple: [F32]) {
   claim vote(tree, apple) == leaf_grades(tree)[leaf(tree, apple)]
 }
 
