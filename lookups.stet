@@ -12,10 +12,13 @@ fn Model.can_look_up_verdicts(self, verdicts: [Verdict]) -> Bool {
 
 // In a single `all`, these would no longer be short.
 fn Model.can_look_up_assessments(self, assessed: [Assessment]) -> Bool {
-  assessed.all(one => one.worst <= one.best < @grades.size)
-    and assessed.all(one => one.sure.size == one.possible.size == @grades.size)
+  assessed.all(one => @can_look_up_grades(one))
     and assessed.all(one => @can_look_up_measurements(one.lost))
     and assessed.all(one => @can_look_up_measurements(one.retake))
+}
+
+fn Model.can_look_up_grades(self, one: Assessment) -> Bool {
+  one.worst <= one.best < @grades.size and one.sure.size == one.possible.size == @grades.size
 }
 
 fn Model.can_look_up_measurements(self, positions: [Size]) -> Bool {

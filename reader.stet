@@ -237,8 +237,7 @@ fn read_settings(edit lines: Lines, measurements: Names) -> (List<Range?>, List<
   }
 }
 
-// Returns the measurement that a `trust` line names, and its range. `earlier` has the ranges so
-// far.
+// Returns a `trust` line's measurement and range. `earlier` has the ranges from the lines before.
 fn read_trust(words: [Str], measurements: Names, earlier: [Range?]) -> (Size, Range) fails Problem {
   proved require are_numbered_as_listed(measurements)
     and earlier.size == SpecMap.of(measurements).size()

@@ -8,11 +8,13 @@ pub spec fn Model.is_tally(self, votes: [Int], apple: [F32]) -> Bool {
     and every grade, count in votes { count == walk.votes_for(@trees, @filled(apple), grade) }
 }
 
-// No grade has more votes than the one that's given, and every worse grade has fewer.
-pub spec fn Verdict.follows_its_votes(self) -> Bool {
-  @grade < @votes.size
-    and (every count in @votes { count <= @votes[@grade] })
-    and (every worse in 0..@grade { @votes[worse] < @votes[@grade] })
+pub spec fn Verdict.follows_its_votes(self) -> Bool { is_winner(@votes, @grade) }
+
+// No grade has more votes than this one, and every worse grade has fewer.
+spec fn is_winner(votes: [Int], grade: Int) -> Bool {
+  0 <= grade < votes.size
+    and (every count in votes { count <= votes[grade] })
+    and (every worse in 0..grade { votes[worse] < votes[grade] })
 }
 
 spec fn Model.filled(self, apple: [F32]) -> List<F32> { walk.filled(@stand_ins, apple) }

@@ -66,12 +66,6 @@ proof fn running_is_never_empty(model: Model, apple: [F32]) {
   own_grade_is_running(model, apple, votes, winner_of(votes))
 }
 
-spec fn is_winner(votes: [Int], grade: Int) -> Bool {
-  0 <= grade < votes.size
-    and (every count in votes { count <= votes[grade] })
-    and (every worse in 0..grade { votes[worse] < votes[grade] })
-}
-
 spec fn winner_of(votes: [Int]) -> Int {
   require votes.size > 0
   claim is_winner(votes, result)
