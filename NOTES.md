@@ -39,6 +39,5 @@ None.
 - Loading reports only one problem: the first stray line break, or else the first of any other kind.
   A list of names, or a `trust` or `assume` line, with several faults is reported for the first, from
   left to right. A model that's cut short is reported at its last line.
-- A wrapper for another language may have to copy assessments and errors into its own types.
 - With the packhouse benchmark's model on one core, assessing 50,000 apples takes at most four times
   as long as grading them when nothing is lost, and under half a second when each has lost a reading.
