@@ -32,8 +32,6 @@ fn Model.verdict(self, apple: [F32]) -> Verdict {
 }
 
 fn Model.assessment(self, apple: [F32]) -> Assessment {
-  spec trusted = reach.trusted(@ranges, apple)
-
   require apple.size == @measurements.size
   claim @can_look_up_assessments([result])
   claim @is_assessment(result, apple)
@@ -48,7 +46,9 @@ fn Model.assessment(self, apple: [F32]) -> Assessment {
   }
 
   readings = assessments.without_lost(apple, lost)
-  prove identical(readings, trusted)
+
+  // These are the readings that the claims are about.
+  prove identical(readings, reach.trusted(@ranges, apple))
   counts = overlays.count(@overlays, @grades.size, readings)
   prove counts.sure == @sure_votes(apple)
     and counts.possible == @possible_votes(apple)

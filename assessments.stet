@@ -99,13 +99,7 @@ internal fn without_lost(apple: [F32], lost: [Size]) -> List<F32> {
   }
 
   var readings = copy apple
-  for done, measurement in lost {
-    invariant readings.size == apple.size and every at, value in readings {
-      identical(value, if lost[..done].has(at) { F32.nan() } else { apple[at] })
-    }
-
-    readings[measurement] = F32.nan()
-  }
+  for measurement in lost { readings[measurement] = F32.nan() }
 
   readings
 }

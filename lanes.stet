@@ -14,11 +14,7 @@ internal inline fn in_pages<size>(apple: [F32]) -> List<[F32; size]> {
   claim result.size == apple.size.ceil_div(size) and hold(result, apple)
 
   var pages = List.filled(apple.size.ceil_div(size), [F32(0); size])
-  for measurement, value in apple {
-    invariant pages.size == apple.size.ceil_div(size) and hold(pages, apple[..measurement])
-
-    pages[measurement / size][measurement % size] = value
-  }
+  for measurement, value in apple { pages[measurement / size][measurement % size] = value }
 
   pages
 }

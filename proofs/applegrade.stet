@@ -62,8 +62,10 @@ proof fn running_is_never_empty(model: Model, apple: [F32]) {
 
   filled = model.filled(apple)
   votes = range_list(0, model.grades.size).map(grade => walk.votes_for(model.trees, filled, grade))
-  tally_is_between(model, apple, filled)
   own_grade_is_running(model, apple, votes, winner_of(votes))
+
+  // The sure votes are at most the possible ones, since that tally lies between them.
+  tally_is_between(model, apple, filled)
 }
 
 spec fn winner_of(votes: [Int]) -> Int {
